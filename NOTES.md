@@ -1,0 +1,21 @@
+# Notes
+
+## Open questions
+- **Whom does a promotion pass?** The spec doesn't say, and landlords differ. So each promotion in
+  the input has to say: nobody, the lower bands, or the new band's newcomers too. With the first two,
+  someone who arrived in the higher band before the household was moved up to it stays ahead. They
+  were in that band first, so they don't count as "a later arrival in the same band".
+- **What happens to someone who declines?** Here they keep their place, and the home is offered to
+  the next person. A list that strikes people off for declining moves faster than forecast, unless
+  the caseworker counts those people as withdrawals.
+- **Do the odds change over time?** Here they're the same every month, and each month is independent
+  of the others. A block of new homes that's due on a known date can't be entered.
+
+## Rules that must always hold
+1. Someone who joins my band after me never moves ahead of me.
+2. My chance of having had an offer never falls from one month to the next.
+3. If the confidence I asked for isn't reached within the horizon, I'm given no date. If it is, I'm
+   given the first month that reaches it.
+4. Every chance I'm shown is the exact chance, rounded down. I'm told 100% only if an offer is certain.
+5. A promotion never makes my chances worse.
+6. A list is called the quickest only if no other list reaches my confidence sooner.

@@ -1,0 +1,47 @@
+// The odds that a caseworker enters.
+
+pub type PercentTotal = Decimal(4)
+pub type Percent = PercentTotal where 0 <= it <= 100
+
+// A number of people, homes or months.
+pub type Count = u32
+
+pub data Outcome { count: Count, percent: Percent }
+
+// How many times something happens in a month. It lists only the counts that are possible.
+pub type Odds { pub readonly outcomes: List<Outcome> }
+  claim @outcomes.sum(outcome => outcome.percent) == 100
+
+pub type BadOdds = bad_count(Text) | bad_total(PercentTotal)
+
+pub BadOdds is Shown {
+  fn text(self) -> Text {
+    match self {
+      :bad_count(key) => "\"{key}\" isn't a count, such as \"0\" or \"2\""
+      :bad_total(total) =>
+        "the percentages add up to {total.text().without_trailing_zeros()}, not 100"
+    }
+  }
+}
+
+pub fn Odds.new(outcomes: [Outcome]) -> Odds {
+  possible = outcomes.filter(outcome => outcome.percent > 0).sorted_by(outcome => outcome.count)
+  total = possible.sum(outcome => outcome.percent)
+  if total != 100 { fail BadOdds.bad_total(total) }
+  Odds { outcomes: possible }
+}
+
+pub fn Odds.always(count: Count) -> Odds { Odds { outcomes: [Outcome { count, percent: 100 }] } }
+
+// Reads odds as they're entered, where {"0": 40, "2": 60} is a 60% chance of two and otherwise
+// none.
+pub fn Odds.parse(percents: Map<Text, Percent>) -> Odds {
+  Odds(percents.map((key, percent) => {
+    number = key.parse_digits(10) else fail BadOdds.bad_count(key)
+    Outcome { count: Count.of(number) else fail BadOdds.bad_count(key), percent }
+  }))
+}
+
+pub fn Odds.fewest(self) -> Count { @outcomes[0].count }
+
+pub fn Odds.most(self) -> Count { @outcomes[@outcomes.size - 1].count }

@@ -1,5 +1,6 @@
-import ./housing { Promotion }
-import ./odds { Odds, Outcome }
+import ./housing { Band, Passes, Promotion }
+import ./model
+import ./odds { Odds, Outcome, Percent }
 import ./samples { odds_of, two_bands }
 
 test "first in the queue, with an even chance of a home each month" {
@@ -21,7 +22,7 @@ test "a promotion ends a wait that urgent arrivals would never let end" {
   list = two_bands(urgent: 1, position: 2, arrivals: [0, 100])
   expect forecast(list, 5).chances == [0, 0, 0, 0, 0]
 
-  promoted = housing.Passes.all.map(passes => {
+  promoted = Passes.all.map(passes => {
     promotion = Promotion { after_months: 2, to: 0, passes }
     forecast(HousingList { ..list, promotions: [promotion] }, 5).chances
   })
@@ -42,4 +43,100 @@ test "a block with a home for everyone" {
   block = Odds([Outcome { count: 0, percent: 90 }, Outcome { count: 4_000_000_000, percent: 10 }])
   list = HousingList { ..two_bands(urgent: 3, position: 5), vacancies: block, withdrawal: 1 }
   expect forecast(list, 4).chances == [10, 19, 27.1, 34.3]
+}
+
+// Lists that are small enough for the model. The round rates give exact ties, and the awkward one
+// needs rounding.
+table Rate | percent: Percent {
+  zero     | 0
+  tenth    | 10
+  half     | 50
+  awkward  | 73.1917
+  total    | 100
+}
+
+type Few = u32 where it <= 2
+
+fn either(high: u32, rate: Rate, low: u32) -> Odds {
+  Odds([
+    Outcome { count: high, percent: rate.percent },
+    Outcome { count: low, percent: 100 - rate.percent },
+  ])
+}
+
+data SmallList {
+  bands: [(Few, Rate); 3],  // How many others are waiting, and the chance of an arrival.
+  bands_below: Few,
+  others_behind: Few,
+  promotions: [Passes?; 2],
+  first_promotion: Few,
+  vacancies: (Few, Rate, Few),
+  withdrawal: Rate,
+  decline: Rate,
+}
+
+fn SmallList.build(self) -> HousingList {
+  band = 2 - Int(@bands_below)
+  var bands =
+    @bands.map(((waiting, rate)) => Band { name: "", waiting, arrivals: either(1, rate, 0) })
+  bands[band].waiting += 1
+
+  var promotions = List<Promotion>()
+  for to in reverse 0..band {
+    passes = @promotions[to] else continue
+    promotions.push(Promotion { after_months: @first_promotion + u32(promotions.size), to, passes })
+  }
+
+  HousingList {
+    name: "",
+    bands,
+    band,
+    position: bands[band].waiting - @others_behind % bands[band].waiting,
+    promotions,
+    vacancies: either(@vacancies.0, @vacancies.1, @vacancies.2),
+    withdrawal: @withdrawal.percent,
+    decline: @decline.percent,
+  }
+}
+
+test "agrees with a model of every person, however few places it starts with" (small: SmallList) {
+  set_time_limit(120s)
+  list = small.build()
+  exact = model.chances(list, 4)
+  expect forecast(list, 4).chances == exact
+  expect forecast(list, 4, first_places: 6).chances == exact
+}
+
+test "agrees with the model for each pair of promotions, when everything is uncertain" {
+  set_time_limit(120s)
+  choices: List<Passes?> = [none, :nobody, :lower_bands, :lower_bands_and_newcomers]
+  list = SmallList {
+    bands: [(1, :tenth), (2, :half), (2, :half)],
+    bands_below: 0,
+    others_behind: 1,
+    promotions: [each(choices), each(choices)],
+    first_promotion: 1,
+    vacancies: (2, :awkward, 0),
+    withdrawal: :tenth,
+    decline: :half,
+  }.build()
+
+  expect forecast(list, 4).chances == model.chances(list, 4)
+}
+
+test "a promotion never makes the chances worse" (small: SmallList) {
+  list = small.build()
+  promoted = forecast(list, 8)
+  for at in 0..list.promotions.size {
+    promotions = list.promotions[..at] + list.promotions[at + 1..]
+    without = forecast(HousingList { ..list, promotions }, 8)
+    for month in 1..=8 { expect promoted.by_month(month) >= without.by_month(month) }
+  }
+}
+
+test "a rush to join the household's band, or a lower one, changes nothing" (small: SmallList) {
+  list = small.build()
+  var bands = list.bands
+  for edit band in bands[list.band..] { band.arrivals = Odds.always(1000) }
+  expect forecast(HousingList { ..list, bands }, 8).chances == forecast(list, 8).chances
 }

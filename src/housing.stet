@@ -1,4 +1,5 @@
 // A housing list as it stands today, and the rules for who is ahead of the household.
+import json { Json }
 import ./odds { Count, Odds, Percent }
 
 // A band's index in its list. A lower rank is more urgent.
@@ -11,6 +12,8 @@ pub type Passes =
   | nobody                     // Those ahead have waited longer, so they've moved up too.
   | lower_bands                // It moves up alone, to the back of its new band.
   | lower_bands_and_newcomers  // It keeps its date, so it also passes that band's later arrivals.
+
+pub Passes is Json
 
 pub data Promotion { after_months: Count, to: Rank, passes: Passes }
 

@@ -1,0 +1,125 @@
+// Reads the caseworker's JSON file. It has no place for a person's details, and an unknown field is
+// refused, so neither those nor a misspelled field can slip through.
+import json { Json }
+import scan
+import unicode
+import ./housing { Band, HousingList, Promotion, Rank }
+import ./odds { Count, Odds, Percent }
+
+type Name = Text where is_name(it), "can't be blank or have control characters"
+
+fn is_name(text: Str) -> Bool {
+  not unicode.trim(text).is_empty() and not text.chars.any(char => char.is_unsafe_to_print())
+}
+
+type EnteredOdds = Map<Text, Percent>
+
+data EnteredFile is Json { lists: List<EnteredList> }
+
+data EnteredList is Json {
+  name: Name,
+  bands: List<EnteredBand>,
+  band: Name,
+  position: Count,
+  vacancies: EnteredOdds,
+  withdrawal_percent: Percent,
+  decline_percent: Percent,
+  promotions: List<EnteredPromotion> = [],
+}
+
+data EnteredBand is Json { name: Name, waiting: Count, arrivals: EnteredOdds? }
+data EnteredPromotion is Json { after_months: Count, to: Name, passes: housing.Passes }
+
+// `place` is a line, or a path such as lists[0].position.
+pub data Mistake { place: Text, problem: Text }
+
+fn mistake(place: Str, problem: Str) -> Mistake { Mistake { place, problem } }
+
+pub fn parse(source: [u8]) -> List<HousingList> {
+  file = json.decode_strict<EnteredFile>(source) catch e {
+    fail mistake(place_of(e, source), "{e.reason}")
+  }
+
+  if file.lists.is_empty() { fail mistake("lists", "needs at least one list") }
+  check_distinct(file.lists.map(list => list.name), "lists")
+
+  var lists = List<HousingList>()
+  for at, list in file.lists { lists.push(list.checked("lists[{at}]")) }
+  lists
+}
+
+fn place_of(error: json.Error, source: [u8]) -> Text {
+  if not error.path.is_empty() { return error.path }
+  offset = error.offset else return "the file"
+  "line {scan.position(source.utf8_lossy(), offset).line}"
+}
+
+fn check_distinct(names: [Name], place: Str) {
+  var seen = Set<Text>()
+  for name in names {
+    key = unicode.name_key(name)
+    if seen.has(key) { fail mistake(place, "two are named \"{name}\"") }
+    seen.add(key)
+  }
+}
+
+fn EnteredList.checked(self, place: Str) -> HousingList {
+  check_distinct(@bands.map(band => band.name), "{place}.bands")
+  band = @rank_of(@band, "{place}.band")
+  bands = @checked_bands(band, "{place}.bands")
+  if not 1 <= @position <= bands[band].waiting {
+    size = "band {@band} has {bands[band].waiting} waiting, counting the household"
+    fail mistake("{place}.position", "can't be {@position}: the first is 1, and {size}")
+  }
+
+  HousingList {
+    name: @name,
+    bands,
+    band,
+    position: @position,
+    promotions: @checked_promotions(band, "{place}.promotions"),
+    vacancies: checked_odds(@vacancies, "{place}.vacancies"),
+    withdrawal: @withdrawal_percent,
+    decline: @decline_percent,
+  }
+}
+
+fn EnteredList.rank_of(self, name: Str, place: Str) -> Rank {
+  @bands.find_where(band => band.name == name)
+    else fail mistake(place, "no band is named \"{name}\"")
+}
+
+fn EnteredList.checked_bands(self, household_band: Rank, place: Str) -> List<Band> {
+  var bands = List<Band>()
+  for rank, band in @bands {
+    field = "{place}[{rank}].arrivals"
+
+    // Taking forgotten odds to mean that nobody arrives would promise too short a wait.
+    if rank < household_band and band.arrivals is none {
+      fail mistake(field, `is needed for a more urgent band. For none, write {"0": 100}`)
+    }
+
+    arrivals = if band.arrivals is some(odds) { checked_odds(odds, field) } else { Odds.always(0) }
+    bands.push(Band { name: band.name, waiting: band.waiting, arrivals })
+  }
+
+  bands
+}
+
+fn EnteredList.checked_promotions(self, household_band: Rank, place: Str) -> List<Promotion> {
+  var promotions = List<Promotion>()
+  for at, entered in @promotions {
+    to = @rank_of(entered.to, "{place}[{at}].to")
+    promotions.push(Promotion { after_months: entered.after_months, to, passes: entered.passes })
+  }
+
+  if not housing.climbs_from(household_band, promotions) {
+    fail mistake(place, "each has to be to a more urgent band, and later than the one before")
+  }
+
+  promotions
+}
+
+fn checked_odds(entered: EnteredOdds, place: Str) -> Odds {
+  Odds.parse(entered) catch e { fail mistake(place, "{e}") }
+}

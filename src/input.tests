@@ -1,0 +1,88 @@
+import ./samples
+
+const town = `
+  {"name": "Town", "band": "B", "position": 12,
+  "bands": [{"name": "A", "waiting": 3, "arrivals": {"1": 100}}, {"name": "B", "waiting": 40}],
+  "vacancies": {"0": 40, "2": 60}, "withdrawal_percent": 1.5, "decline_percent": 20,
+  "promotions": [{"after_months": 6, "to": "A", "passes": "nobody"}]}
+  `
+
+fn file_of(lists: Str) -> Text { "\{\"lists\": [{lists}]}" }
+
+fn message_for(source: Str) -> Text {
+  _ = parse(source) catch e { return "{e.place}: {e.problem}" }
+  "accepted"
+}
+
+fn message_after(was: Str, now: Str) -> Text { message_for(file_of(town.replace(was, now))) }
+
+test "every field reaches the list" {
+  expected = HousingList {
+    name: "Town",
+    bands: [
+      Band { name: "A", waiting: 3, arrivals: Odds.always(1) },
+      Band { name: "B", waiting: 40, arrivals: Odds.always(0) },
+    ],
+    band: 1,
+    position: 12,
+    promotions: [Promotion { after_months: 6, to: 0, passes: :nobody }],
+    vacancies: samples.odds_of([40, 0, 60]),
+    withdrawal: 1.5,
+    decline: 20,
+  }
+
+  expect parse(file_of(town)) == [expected]
+}
+
+test "the household has to be somewhere on the list" {
+  expect message_after(`"band": "B"`, `"band": "C"`) == `lists[0].band: no band is named "C"`
+  expect message_after("12", "40") == "accepted"
+
+  position = each("0", "41")
+  expect message_after("12", position)
+    == "lists[0].position: can't be {position}: "
+      + "the first is 1, and band B has 40 waiting, counting the household"
+}
+
+test "odds have to be complete" {
+  expect message_after("60", "59.5")
+    == "lists[0].vacancies: the percentages add up to 99.5, not 100"
+  expect message_after(`"1"`, `"1+"`)
+    == `lists[0].bands[0].arrivals: "1+" isn't a count, such as "0" or "2"`
+  expect message_after(`, "arrivals": {"1": 100}`, "")
+    == `lists[0].bands[0].arrivals: is needed for a more urgent band. For none, write {"0": 100}`
+}
+
+test "numbers have to be in range" {
+  expect message_after("20", each("-1", "100.1", "0.00001"))
+    .starts_with("lists[0].decline_percent: ")
+  expect message_after("3", each("-3", "2.5", "1e30")).starts_with("lists[0].bands[0].waiting: ")
+}
+
+test "a promotion has to go up, and say whom it passes" {
+  expect message_after(`"to": "A"`, `"to": "B"`)
+    == "lists[0].promotions: each has to be to a more urgent band, and later than the one before"
+  expect message_after(`, "passes": "nobody"`, "") == "lists[0].promotions[0].passes: is needed"
+}
+
+test "names have to be printable and distinct" {
+  expect message_after("Town", each(" ", `\u001b[2J`, `a\nb`))
+    == "lists[0].name: can't be blank or have control characters"
+  expect message_after(`"name": "A"`, `"name": "b"`) == `lists[0].bands: two are named "B"`
+  expect message_for(file_of("{town}, {town}")) == `lists: two are named "Town"`
+}
+
+test "a person's details, a repeated count and an empty file are refused" {
+  expect message_after(`"position"`, `"surname": "Lee", "position"`)
+    .starts_with("lists[0].surname: ")
+  expect message_after(`"0": 40`, `"0": 5, "0": 40`).starts_with("lists[0].vacancies")
+  expect message_for(file_of("")) == "lists: needs at least one list"
+  expect message_for("").starts_with("line 1: ")
+}
+
+test "a damaged file is read or refused, without a panic" (at: u16, byte: u8?) {
+  var source = file_of(town).into_bytes()
+  index = Int(at) % source.size
+  if byte is some(other) { source[index] = other } else { source.truncate(index) }
+  _ = parse(source) catch _ {}
+}

@@ -19,7 +19,7 @@ pub fn stayers(scale: Scale, withdrawal: Percent, sizes: Set<Size>) -> Map<Size,
 }
 
 fn stayers_among(scale: Scale, withdrawal: Percent, size: Size) -> Weights<Size> {
-  if size == 0 { return Map.of_pairs([(0, scale.whole)]) }
+  if size == 0 { return Map.of_pairs([(0, scale.weight(100))]) }
   if size == 1 {
     return Map.of_pairs([(0, scale.weight(withdrawal)), (1, scale.weight(100 - withdrawal))])
   }

@@ -1,0 +1,57 @@
+import server/scenarios { CommandResult, run_command }
+
+// Second in the queue, with an even chance of a home each month.
+const town = `
+  {"lists": [{"name": "Town", "band": "B", "position": 2, "bands": [{"name": "B", "waiting": 9}],
+  "vacancies": {"0": 50, "1": 50}, "withdrawal_percent": 0, "decline_percent": 0}]}
+  `
+
+fn with_tool(scene: fn()) {
+  scenarios.run(main, autostart: false, files: [("town.json", town)], scene)
+}
+
+test "prints the chances and a range" with scenarios {
+  stdout = """
+    Chance of an offer by the end of each month, rounded down
+
+    Month   Town
+        1   0.0%
+        2  25.0%
+        3  50.0%
+        4  68.7%
+
+    Town
+      Position 2 in band B, with 1 person ahead.
+      Plan for a wait of 2 to 4 months, though it could be longer.
+      The chance of an offer by the end of month 4 is 68.7%.
+      The chance of one before month 2 is under 10%.
+
+    These chances are only as good as the odds entered. They aren't a promise.
+
+    """
+
+  with_tool(() => {
+    expect run_command("town.json --months 4 --confidence 60") == CommandResult { stdout }
+    expect run_command("- -m 4 -c 68.7", input: town) == CommandResult { stdout }
+  })
+}
+
+test "a mistake in the file exits with 1" with scenarios {
+  with_tool(() => {
+    expect run_command("-", input: town.replace("50", "0.5")) == CommandResult {
+      exit_code: 1,
+      stderr: "waitodds: lists[0].vacancies: the percentages add up to 1, not 100\n",
+    }
+  })
+}
+
+test "a missing file or a wrong option exits with 2" with scenarios {
+  with_tool(() => {
+    expect run_command("x")
+      == CommandResult { exit_code: 2, stderr: "waitodds: \"x\": no such file or folder\n" }
+    for option in ["-m 0", "-c 0", "-c 100.1", "-c 99.95"] {
+      result = run_command("town.json {option}")
+      expect result.exit_code == 2 and result.stdout == ""
+    }
+  })
+}

@@ -1,0 +1,94 @@
+// Puts forecasts into words and tables that a caseworker can read out to a household.
+import unicode
+import ./curve { Chance, Confidence, Curve, Range }
+import ./housing { HousingList, Passes }
+
+// A list that the household could choose, and its chances there.
+pub data Choice { list: HousingList, curve: Curve }
+
+// Every choice has the same horizon.
+pub data Report { choices: List<Choice>, confidence: Confidence } where choices.size > 0
+
+pub fn Report.text(self) -> Text {
+  sections = [@monthly_table()] + @choices.map(choice => @summary(choice)) + [caveat]
+  sections.join("\n")
+}
+
+const caveat: Text = "These chances are only as good as the odds entered. They aren't a promise.\n"
+
+fn Report.horizon(self) -> Size { @choices[0].curve.horizon() }
+
+fn Report.monthly_table(self) -> Text {
+  var rows: List<List<Text>> = [["Month"] + @choices.map(choice => choice.list.name)]
+  for month in 1..=@horizon() {
+    rows.push(["{month}"] + @choices.map(choice => "{choice.curve.by_month(month)}%"))
+  }
+
+  "Chance of an offer by the end of each month, rounded down\n\n"
+    + unicode.format_table(rows, List.filled(rows[0].size, :right))
+}
+
+fn Report.summary(self, choice: Choice) -> Text {
+  lines = standing(choice.list) + @wait_in_words(choice.curve)
+  "{choice.list.name}\n" + lines.map(line => "  {line}\n").join("")
+}
+
+fn standing(list: HousingList) -> List<Text> {
+  ahead = list.ahead_today().sum().with_noun("person", "people")
+  today = "Position {list.position} in band {list.bands[list.band].name}, with {ahead} ahead."
+  [today] + list.promotions.map(promotion => {
+    band = list.bands[promotion.to].name
+    "Moves up to band {band} after {months(promotion.after_months)}, {place_after(promotion.passes)}."
+  })
+}
+
+table place_after(passes: Passes) -> Str {
+  :nobody                    => "still behind those who were ahead"
+  :lower_bands               => "to the back of that band"
+  :lower_bands_and_newcomers => "ahead of those who join it after today"
+}
+
+fn Report.wait_in_words(self, chances: Curve) -> List<Text> {
+  range = chances.range(@confidence) else return [
+    "No date can be given with {percent(@confidence)} confidence.",
+    "The chance of an offer within {months(@horizon())} is {percent(chances.by_horizon())}.",
+  ]
+
+  chance = chances.by_month(range.last)
+  var lines: List<Text> = [
+    advice(range, chance),
+    "The chance of an offer by the end of month {range.last} is {percent(chance)}.",
+  ]
+
+  if range.first > 1 {
+    lines.push("The chance of one before month {range.first} is under {percent(curve.long_shot)}.")
+  }
+
+  lines
+}
+
+fn advice(range: Range, chance: Chance) -> Text {
+  if chance < 50 {
+    return "With luck the wait is {span(range)}, but it's likely to be longer."
+  }
+
+  if chance < 100 {
+    return "Plan for a wait of {span(range)}, though it could be longer."
+  }
+
+  "Plan for a wait of {span(range)}."
+}
+
+fn span(range: Range) -> Text {
+  if range.first == range.last {
+    months(range.last)
+  } else {
+    "{range.first} to {months(range.last)}"
+  }
+}
+
+fn months(count: Int) -> Text { count.with_noun("month", "months") }
+
+fn percent(chance: Chance) -> Text {
+  if chance == 0 { "under 0.1%" } else { "{chance.text().without_trailing_zeros()}%" }
+}

@@ -1,5 +1,6 @@
 // Puts forecasts into words and tables that a caseworker can read out to a household.
 import unicode
+import ./compare
 import ./curve { Chance, Confidence, Curve, Range }
 import ./housing { HousingList, Passes }
 
@@ -10,7 +11,9 @@ pub data Choice { list: HousingList, curve: Curve }
 pub data Report { choices: List<Choice>, confidence: Confidence } where choices.size > 0
 
 pub fn Report.text(self) -> Text {
-  sections = [@monthly_table()] + @choices.map(choice => @summary(choice)) + [caveat]
+  var sections = [@monthly_table()] + @choices.map(choice => @summary(choice))
+  if @choices.size > 1 { sections.append([@comparison_table(), @verdict()]) }
+  sections.push(caveat)
   sections.join("\n")
 }
 
@@ -77,6 +80,50 @@ fn advice(range: Range, chance: Chance) -> Text {
   }
 
   "Plan for a wait of {span(range)}."
+}
+
+fn Report.comparison_table(self) -> Text {
+  var rows: List<List<Text>> = [
+    ["List", "Ahead today", "Wait at {percent(@confidence)}", "Offer within {months(@horizon())}"],
+  ]
+
+  for choice in @choices {
+    wait = choice.curve.range(@confidence).map(range => span(range)) else "no date"
+    ahead = choice.list.ahead_today().sum()
+    rows.push([choice.list.name, "{ahead}", wait, "{choice.curve.by_horizon()}%"])
+  }
+
+  "The lists compared\n\n" + unicode.format_table(rows, [:left, :right, :left, :right])
+}
+
+fn Report.verdict(self) -> Text {
+  curves = @choices.map(choice => choice.curve)
+  target = "{percent(@confidence)} confidence"
+  horizon = months(@horizon())
+  quickest = compare.quickest(curves, @confidence)
+  if not quickest.is_empty() {
+    return "Quickest to reach {target}: {@names(quickest)}.\n" + @rivals(curves, quickest)
+  }
+
+  if curves.all(each => each.by_horizon() == 0) {
+    return "On every list, the chance of an offer within {horizon} is {percent(0)}.\n"
+  }
+
+  likeliest = compare.likeliest(curves, @horizon())
+  "No list reaches {target} within {horizon}.\n"
+    + "Best chance in that time: {@names(likeliest)}.\n"
+    + @rivals(curves, likeliest)
+}
+
+// A household that needs a home by a certain month may do better on a list that doesn't lead.
+fn Report.rivals(self, curves: [Curve], leaders: [Int]) -> Text {
+  better = compare.sometimes_better(curves, leaders)
+  if better.is_empty() { return "" }
+  "In some months the chance is better on {@names(better)}, as the first table shows.\n"
+}
+
+fn Report.names(self, indexes: [Int]) -> Text {
+  indexes.map(at => @choices[at].list.name).join(" and ")
 }
 
 fn span(range: Range) -> Text {

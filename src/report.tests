@@ -37,3 +37,31 @@ test "the household's standing includes its promotions" {
       "Moves up to band A after 6 months, to the back of that band.",
     ]
 }
+
+test "several lists are compared, with no date for one that falls short" {
+  choices: List<Choice> = [choice("Town", [30, 40, 50]), choice("Riverside", [0, 60, 95.5])]
+  comparison = """
+    The lists compared
+
+    List       Ahead today  Wait at 90%    Offer within 3 months
+    Town                14  no date                        50.0%
+    Riverside           14  2 to 3 months                  95.5%
+
+    Quickest to reach 90% confidence: Riverside.
+    In some months the chance is better on Town, as the first table shows.
+    """
+
+  expect Report { choices, confidence: 90 }.text().contains(comparison)
+}
+
+fn verdict_for(town: List<Chance>, hill: List<Chance>) -> Text {
+  Report { choices: [choice("Town", town), choice("Hill", hill)], confidence: 90 }.verdict()
+}
+
+test "the verdict on a tie, and when no list has a date" {
+  expect verdict_for([5, 90], [9, 92]) == "Quickest to reach 90% confidence: Town and Hill.\n"
+  expect verdict_for([5, 20], [9, 30])
+    == "No list reaches 90% confidence within 2 months.\nBest chance in that time: Hill.\n"
+  expect verdict_for([0, 0], [0, 0])
+    == "On every list, the chance of an offer within 2 months is under 0.1%.\n"
+}

@@ -5,11 +5,11 @@
 // only if both give it. Otherwise it starts again with more places. That ends, since with enough of
 // them both bounds are the exact chance.
 import big { Nat }
-import ./certainty
 import ./curve { Chance, Curve }
 import ./housing { HousingList }
 import ./outlook { Outlook }
 import ./weights { Places, Scale, Weight }
+import ./worst_case { WorstCase }
 
 pub type Horizon = Size where it >= 1
 
@@ -28,28 +28,34 @@ pub fn forecast(list: HousingList, horizon: Horizon, first_places: Places = 18) 
 fn forecast_to_scale(list: HousingList, horizon: Horizon, scale: Scale) -> Curve? {
   claim if result is some(curve) { curve.chances.size == horizon }
 
-  certain_from = certainty.month_at_worst(list, horizon)
-  var outlook = Outlook(list, scale), offered = Nat.zero(), chances = List<Chance>()
+  certain_from = worst_case.month_at_worst(list, horizon)
+  var outlook = Outlook(list, scale), offered = Nat.zero()
+  var worst = WorstCase(list, scale), offered_at_worst = Nat.zero()
+  var chances = List<Chance>()
   while chances.size < horizon {
     month = chances.size + 1
     if certain_from == month { break }
 
     offered = offered.add(outlook.advance(list, month))
-    chances.push(try settle(offered, outlook.still_waiting(), scale.whole))
+    offered_at_worst = offered_at_worst.add(worst.advance(list, month))
+
+    // When the vacancies alone decide, as with a 10% chance of a home for everyone, the outlook
+    // needs thousands of places to get from 9.99…% to 10%. The worst case gets there at once.
+    at_least = max(thousandths(offered, scale.whole), thousandths(offered_at_worst, scale.whole))
+    at_most = upper_bound(outlook.still_waiting(), scale.whole)
+    if at_least > at_most { panic("the bounds on a chance have crossed") }
+    if at_least < at_most { return none }
+    chances.push(Chance.units(at_least))
   }
 
   chances.grow_to(horizon, 100)
   Curve(chances)
 }
 
-// Returns the figure for an offer that isn't certain, unless it depends on the weight that rounding
-// has lost, which may belong to either side.
-fn settle(offered: Weight, waiting: Weight, whole: Weight) -> Chance? {
-  lost = whole.checked_sub(offered.add(waiting)) else panic("the chances add up to over 100%")
-  at_least = thousandths(offered, whole)
-  at_most = min(thousandths(offered.add(lost), whole), 999)
-  if at_least > at_most { panic("an offer is certain before the worst case has one") }
-  if at_least == at_most { Chance.units(at_least) } else { none }
+// Returns the most thousandths that the chance of an offer could have, given that it isn't certain.
+fn upper_bound(waiting: Weight, whole: Weight) -> Int {
+  rest = whole.checked_sub(waiting) else panic("the chances add up to over 100%")
+  min(thousandths(rest, whole), 999)
 }
 
 fn thousandths(part: Weight, whole: Weight) -> Int {

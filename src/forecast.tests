@@ -45,6 +45,15 @@ test "a block with a home for everyone" {
   expect forecast(list, 4).chances == [10, 19, 27.1, 34.3]
 }
 
+test "a round chance on a long list takes no more places than usual" {
+  long = HousingList { ..two_bands(urgent: 50, position: 100), withdrawal: 1.5, decline: 20 }
+  half_block = HousingList { ..long, vacancies: either(100, :tenth, 1) }
+  expect forecast_to_scale(half_block, 3, Scale(18))?.chances == [0, 1, 2.8]
+
+  all_decline = HousingList { ..long, vacancies: odds_of([50, 50]), decline: 100 }
+  expect forecast_to_scale(all_decline, 3, Scale(18))?.chances == [50, 75, 87.5]
+}
+
 // Lists that are small enough for the model. The round rates give exact ties, and the awkward one
 // needs rounding.
 table Rate | percent: Percent {

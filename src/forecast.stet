@@ -33,6 +33,11 @@ fn forecast_to_scale(list: HousingList, horizon: Horizon, scale: Scale) -> Curve
   var worst = WorstCase(list, scale), offered_at_worst = Nat.zero()
   var chances = List<Chance>()
   while chances.size < horizon {
+    invariant every at in 1..chances.size { chances[at - 1] <= chances[at] }
+    invariant if chances.last() is some(last) {
+      last.units * scale.whole.value() <= 1000 * max(offered.value(), offered_at_worst.value())
+    }
+
     month = chances.size + 1
     if certain_from == month { break }
 
@@ -59,6 +64,8 @@ fn upper_bound(waiting: Weight, whole: Weight) -> Int {
 }
 
 fn thousandths(part: Weight, whole: Weight) -> Int {
+  claim result * whole.value() <= 1000 * part.value() < (result + 1) * whole.value()
+
   division = part.mul(Nat.from_u64(1000)).div_rem(whole) else panic("the whole isn't zero")
   Int(division.quotient.to_u64() else panic("a part is at most the whole"))
 }

@@ -1,6 +1,7 @@
 import cli
 import io
 import system
+import time
 import ./curve { Confidence }
 import ./forecast { Horizon }
 import ./input
@@ -11,16 +12,26 @@ data Options {
   file: cli.FileOrDash,         // the lists, as README.md describes them, or - for standard input
   months: Horizon = 60,         // how far ahead to look
   confidence: Confidence = 90,  // how likely an offer has to be before a date is given
+  start: time.YearMonth?,       // the date of month 1, to show dates beside the months
+} where is_on_calendar(start, months), "--months runs past the end of the calendar"
+
+fn is_on_calendar(start: time.YearMonth?, months: Horizon) -> Bool {
+  first = start else return true
+  first.plus_months(months - 1) is not none
 }
 
 Options is cli.Cli {
-  file as "FILE", months as "-m --months", confidence as "-c --confidence PERCENT"
+  file as "FILE",
+  months as "-m --months",
+  confidence as "-c --confidence PERCENT",
+  start as "--start YYYY-MM"
 }
 
 fn run(options: Options) {
   lists = input.parse(io.reader_or_stdin(options.file.path()).read_all())
   choices = lists.map(list => Choice { list, curve: forecast.forecast(list, options.months) })
-  io.with_stdout(print => print(Report { choices, confidence: options.confidence }.text()))
+  text = Report { choices, confidence: options.confidence, start: options.start }.text()
+  io.with_stdout(print => print(text))
 }
 
 fn complain(exit_code: u8, message: Str) -> u8 {

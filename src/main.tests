@@ -36,6 +36,15 @@ test "prints the chances and a range" with scenarios {
   })
 }
 
+test "with a start, the months have dates" with scenarios {
+  with_tool(() => {
+    stdout = run_command("town.json -m 4 -c 50 --start 2027-11").stdout
+    expect stdout.contains("\n1 (Nov 2027)   0.0%\n")
+    expect stdout.contains("by the end of month 3 (Jan 2028) is 50%.")
+    expect stdout.contains("before month 2 (Dec 2027) is under 10%.")
+  })
+}
+
 test "a mistake in the file exits with 1" with scenarios {
   with_tool(() => {
     expect run_command("-", input: town.replace("50", "0.5")) == CommandResult {
@@ -49,7 +58,14 @@ test "a missing file or a wrong option exits with 2" with scenarios {
   with_tool(() => {
     expect run_command("x")
       == CommandResult { exit_code: 2, stderr: "waitodds: \"x\": no such file or folder\n" }
-    for option in ["-m 0", "-c 0", "-c 100.1", "-c 99.95"] {
+    for option in [
+      "-m 0",
+      "-c 0",
+      "-c 100.1",
+      "-c 99.95",
+      "--start 2027-13",
+      "--start 2027-01 -m 999999999",
+    ] {
       result = run_command("town.json {option}")
       expect result.exit_code == 2 and result.stdout == ""
     }

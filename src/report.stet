@@ -1,4 +1,5 @@
 // Puts forecasts into words and tables that a caseworker can read out to a household.
+import time
 import unicode
 import ./compare
 import ./curve { Chance, Confidence, Curve, Range }
@@ -8,7 +9,11 @@ import ./housing { HousingList, Passes }
 pub data Choice { list: HousingList, curve: Curve }
 
 // Every choice has the same horizon.
-pub data Report { choices: List<Choice>, confidence: Confidence } where choices.size > 0
+pub data Report {
+  choices: List<Choice>,
+  confidence: Confidence,
+  start: time.YearMonth? = none,  // Month 1 on the calendar.
+} where choices.size > 0
 
 pub fn Report.text(self) -> Text {
   var sections = [@monthly_table()] + @choices.map(choice => @summary(choice))
@@ -21,10 +26,17 @@ const caveat: Text = "These chances are only as good as the odds entered. They a
 
 fn Report.horizon(self) -> Size { @choices[0].curve.horizon() }
 
+// Returns a month's number, followed by its date if the start is known, as in "3 (Apr 2027)".
+fn Report.label(self, month: Int) -> Text {
+  start = @start else return "{month}"
+  date = start.plus_months(month - 1) else panic("main checks that the horizon is on the calendar")
+  "{month} ({time.month_names[date.month - 1][..3]} {date.year})"
+}
+
 fn Report.monthly_table(self) -> Text {
   var rows: List<List<Text>> = [["Month"] + @choices.map(choice => choice.list.name)]
   for month in 1..=@horizon() {
-    rows.push(["{month}"] + @choices.map(choice => "{choice.curve.by_month(month)}%"))
+    rows.push([@label(month)] + @choices.map(choice => "{choice.curve.by_month(month)}%"))
   }
 
   "Chance of an offer by the end of each month, rounded down\n\n"
@@ -60,11 +72,12 @@ fn Report.wait_in_words(self, chances: Curve) -> List<Text> {
   chance = chances.by_month(range.last)
   var lines: List<Text> = [
     advice(range, chance),
-    "The chance of an offer by the end of month {range.last} is {percent(chance)}.",
+    "The chance of an offer by the end of month {@label(range.last)} is {percent(chance)}.",
   ]
 
   if range.first > 1 {
-    lines.push("The chance of one before month {range.first} is under {percent(curve.long_shot)}.")
+    first = @label(range.first)
+    lines.push("The chance of one before month {first} is under {percent(curve.long_shot)}.")
   }
 
   lines

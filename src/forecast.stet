@@ -11,7 +11,7 @@ import ./outlook { Outlook }
 import ./weights { Places, Scale, Weight }
 import ./worst_case { WorstCase }
 
-pub type Horizon = Size where it >= 1
+pub type Horizon = Int where it >= 1
 
 // The answer doesn't depend on `first_places`. The default is nearly always enough.
 pub fn forecast(list: HousingList, horizon: Horizon, first_places: Places = 18) -> Curve {

@@ -1,7 +1,6 @@
 // Reads the caseworker's JSON file. It has no place for a person's details, and an unknown field is
 // refused, so neither those nor a misspelled field can slip through.
 import json { Json }
-import scan
 import unicode
 import ./housing { Band, HousingList, Promotion, Rank }
 import ./odds { Count, Odds, Percent }
@@ -30,14 +29,14 @@ data EnteredList is Json {
 data EnteredBand is Json { name: Name, waiting: Count, arrivals: EnteredOdds? }
 data EnteredPromotion is Json { after_months: Count, to: Name, passes: housing.Passes }
 
-// `place` is a line, or a path such as lists[0].position.
+// `place` is usually a path, such as lists[0].position.
 pub data Mistake { place: Text, problem: Text }
 
 fn mistake(place: Str, problem: Str) -> Mistake { Mistake { place, problem } }
 
 pub fn parse(source: [u8]) -> List<HousingList> {
   file = json.decode_strict<EnteredFile>(source) catch e {
-    fail mistake(place_of(e, source), "{e.reason}")
+    fail mistake(if e.path.is_empty() { "the file" } else { e.path }, "{e.reason}")
   }
 
   if file.lists.is_empty() { fail mistake("lists", "needs at least one list") }
@@ -46,12 +45,6 @@ pub fn parse(source: [u8]) -> List<HousingList> {
   var lists = List<HousingList>()
   for at, list in file.lists { lists.push(list.checked("lists[{at}]")) }
   lists
-}
-
-fn place_of(error: json.Error, source: [u8]) -> Text {
-  if not error.path.is_empty() { return error.path }
-  offset = error.offset else return "the file"
-  "line {scan.position(source.utf8_lossy(), offset).line}"
 }
 
 fn check_distinct(names: [Name], place: Str) {

@@ -77,7 +77,12 @@ test "a person's details, a repeated count and an empty file are refused" {
     .starts_with("lists[0].surname: ")
   expect message_after(`"0": 40`, `"0": 5, "0": 40`).starts_with("lists[0].vacancies")
   expect message_for(file_of("")) == "lists: needs at least one list"
-  expect message_for("").starts_with("line 1: ")
+  expect message_for("").starts_with("the file: must be JSON")
+}
+
+test "a syntax error has its line" {
+  expect message_for("\{\n?")
+    == "the file: must be JSON, but has a syntax error at line 2, column 1"
 }
 
 test "a damaged file is read or refused, without a panic" (at: u16, byte: u8?) {

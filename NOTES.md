@@ -19,3 +19,13 @@
 4. Every chance I'm shown is the exact chance, rounded down. I'm told 100% only if an offer is certain.
 5. A promotion never makes my chances worse.
 6. A list is called the quickest only if no other list reaches my confidence sooner.
+
+## Other rules
+- The household itself never withdraws, and its first offer counts whether or not it accepts.
+- Someone who declines one home may be offered another in the same month.
+- With a confidence of 10% or less, the range is a single month.
+- If no list reaches the confidence, the comparison names the best chance by the horizon. Lists are
+  compared by their printed figures, and a tie names them all.
+- Each list is forecast alone. There's no combined chance for being on several at once.
+- Unknown fields are refused. Two lists, or two bands of one list, can't share a name, even in
+  different capitals.

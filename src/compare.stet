@@ -2,8 +2,15 @@
 // since there may be a tie.
 import ./curve { Confidence, Curve }
 
+// True if each index is one of a list's, and they're in order with none twice.
+pub spec fn is_selection(indexes: [Int], size: Int) -> Bool {
+  every at, index in indexes { 0 <= index < size and (at == 0 or indexes[at - 1] < index) }
+}
+
 // Returns the lists that reach the confidence soonest, which is none of them if none reaches it.
 pub fn quickest(curves: [Curve], confidence: Confidence) -> List<Int> {
+  claim is_selection(result, curves.size)
+
   // A list is named just when it reaches the confidence and no other list does so sooner.
   claim every at, own in curves {
     result.has(at)
@@ -18,6 +25,7 @@ pub fn quickest(curves: [Curve], confidence: Confidence) -> List<Int> {
 
 // Returns the lists with the best chance of an offer by a month.
 pub fn likeliest(curves: [Curve], month: Int) -> List<Int> {
+  claim is_selection(result, curves.size)
   claim every at, own in curves {
     result.has(at) == every other in curves { other.chances[month - 1] <= own.chances[month - 1] }
   }
@@ -27,11 +35,26 @@ pub fn likeliest(curves: [Curve], month: Int) -> List<Int> {
 
 // Returns the lists that have a better chance than all of the leaders in some month.
 pub fn sometimes_better(curves: [Curve], leaders: [Int]) -> List<Int> {
-  indexes_where(curves, own => {
-    any month in 1..=own.horizon() {
-      leaders.all(leader => curves[leader].by_month(month) < own.by_month(month))
+  claim is_selection(result, curves.size)
+  claim every at, own in curves { result.has(at) == leads_in_some_month(own, curves, leaders) }
+
+  indexes_where(curves, own => ever_beats(own, curves, leaders))
+}
+
+pub spec fn leads_in_some_month(own: Curve, curves: [Curve], leaders: [Int]) -> Bool {
+  opaque
+
+  any at, chance in own.chances {
+    every leader in leaders {
+      curves.get(leader)?.chances.get(at) is some(theirs) and theirs < chance
     }
-  })
+  }
+}
+
+fn ever_beats(own: Curve, curves: [Curve], leaders: [Int]) -> Bool {
+  claim result == leads_in_some_month(own, curves, leaders)
+
+  any at, chance in own.chances { leaders.all(leader => curves[leader].chances[at] < chance) }
 }
 
 fn indexes_where(curves: [Curve], is_wanted: fn(Curve) -> Bool) -> List<Int> {

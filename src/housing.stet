@@ -43,7 +43,48 @@ pub fn climbs_from(band: Rank, promotions: [Promotion]) -> Bool {
 pub type Ahead = List<Size>
 
 // Whether someone is on the list today, or joins it later.
-type Cohort = waiting | newcomers
+pub type Cohort = waiting | newcomers
+
+// README.md's table of whom a promotion passes.
+pub spec fn Promotion.goes_past(self, band: Int, cohort: Cohort) -> Bool {
+  if band < @to { return false }
+  if band == @to {
+    return @passes is :lower_bands_and_newcomers and cohort is :newcomers
+  }
+
+  @passes is not :nobody
+}
+
+// Someone's group is that of the first promotion to pass them, and the last promotion's is 1.
+pub spec fn group_among(promotions: [Promotion], band: Int, cohort: Cohort) -> Int {
+  claim 0 <= result <= promotions.size
+
+  first = promotions.first() else return 0
+  if first.goes_past(band, cohort) { return promotions.size }
+  group_among(promotions[1..], band, cohort)
+}
+
+// How many of a group are waiting today in the bands above this one.
+pub spec fn HousingList.waiting_above(self, band: Int, group: Int) -> Int {
+  require band <= @bands.size
+
+  if band <= 0 { return 0 }
+  is_in_group = group_among(@promotions, band - 1, :waiting) == group
+  @waiting_above(band - 1, group) + if is_in_group { Int(@bands[band - 1].waiting) } else { 0 }
+}
+
+// How many of a group are ahead of the household today.
+pub spec fn HousingList.ahead_in(self, group: Int) -> Int {
+  is_own_group = group_among(@promotions, @band, :waiting) == group
+  @waiting_above(@band, group) + if is_own_group { @position - 1 } else { 0 }
+}
+
+// True if a band is more urgent than the household's, given its promotions before this month.
+pub spec fn HousingList.is_above(self, band: Int, month: Int) -> Bool {
+  0 <= band < @band and every promotion in @promotions {
+    if promotion.after_months < month { band < promotion.to }
+  }
+}
 
 fn Promotion.overtakes(self, band: Rank, cohort: Cohort) -> Bool {
   match @passes {
@@ -54,6 +95,15 @@ fn Promotion.overtakes(self, band: Rank, cohort: Cohort) -> Bool {
 }
 
 fn HousingList.group_of(self, band: Rank, cohort: Cohort) -> Size {
+  claim result == group_among(@promotions, band, cohort)
+
+  // Someone's group stays ahead until the month when a promotion passes them, and no longer.
+  claim every month: Int {
+    (result >= @groups_in(month)) == any promotion in @promotions {
+      promotion.after_months < month and promotion.goes_past(band, cohort)
+    }
+  }
+
   passed_by = @promotions.find_where(promotion => promotion.overtakes(band, cohort)) else return 0
   @promotions.size - passed_by
 }
@@ -62,8 +112,17 @@ pub fn HousingList.ahead_today(self) -> Ahead {
   // Everyone in a more urgent band is counted, and so is everyone earlier in the household's own.
   claim result.sum() == @bands[..@band].sum(band => band.waiting) + @position - 1
 
+  // Each of them is counted in their own group.
+  claim result.size == @promotions.size + 1
+  claim every group, people in result { people == @ahead_in(group) }
+
   var ahead = List<Size>.filled(@promotions.size + 1, 0)
-  for rank in 0..@band { ahead[@group_of(rank, :waiting)] += @bands[rank].waiting }
+  for rank in 0..@band {
+    invariant every group, people in ahead { people == @waiting_above(rank, group) }
+
+    ahead[@group_of(rank, :waiting)] += @bands[rank].waiting
+  }
+
   ahead[@group_of(@band, :waiting)] += @position - 1
   ahead
 }
@@ -98,7 +157,21 @@ pub fn HousingList.arrivals_ahead(self, month: Int) -> List<Arrivals> {
     arrivals.band == rank and arrivals.odds == @bands[rank].arrivals
   }
 
+  // They join the group that they belong to, which the household hasn't passed yet.
+  claim every arrivals in result {
+    arrivals.group == group_among(@promotions, arrivals.band, :newcomers)
+      and arrivals.group < @groups_in(month)
+  }
+
   List.filled_by(@band_in(month), band => {
     Arrivals { band, group: @group_of(band, :newcomers), odds: @bands[band].arrivals }
   })
+}
+
+// The groups are in the queue's order, so offering a home group by group lets nobody jump it.
+pub proof fn groups_follow_the_queue(promotions: [Promotion], higher: Int, lower: Int) {
+  require higher < lower
+
+  claim group_among(promotions, higher, :waiting) <= group_among(promotions, higher, :newcomers)
+  claim group_among(promotions, higher, :newcomers) <= group_among(promotions, lower, :waiting)
 }

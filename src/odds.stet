@@ -11,6 +11,11 @@ pub data Outcome { count: Count, percent: Percent }
 // How many times something happens in a month. It lists only the counts that are possible.
 pub type Odds { pub readonly outcomes: List<Outcome> }
   claim @outcomes.sum(outcome => outcome.percent) == 100
+  // Whether an offer is certain depends on the first and the last being the real extremes.
+  claim every outcome in @outcomes { outcome.percent > 0 }
+  claim every later in 0..@outcomes.size {
+    every earlier in 0..later { @outcomes[earlier].count <= @outcomes[later].count }
+  }
 
 pub type BadOdds = bad_count(Text) | bad_total(PercentTotal)
 
@@ -25,6 +30,12 @@ pub BadOdds is Shown {
 }
 
 pub fn Odds.new(outcomes: [Outcome]) -> Odds {
+  // Odds are accepted just when they add up, and each count keeps the chance that it was given.
+  claim succeeds == (outcomes.sum(outcome => outcome.percent) == 100)
+  claim if succeeds {
+    is_permutation(result.outcomes, outcomes.filter(outcome => outcome.percent > 0))
+  }
+
   possible = outcomes.filter(outcome => outcome.percent > 0).sorted_by(outcome => outcome.count)
   total = possible.sum(outcome => outcome.percent)
   if total != 100 { fail BadOdds.bad_total(total) }

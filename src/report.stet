@@ -8,12 +8,13 @@ import ./housing { HousingList, Passes }
 // A list that the household could choose, and its chances there.
 pub data Choice { list: HousingList, curve: Curve }
 
-// Every choice has the same horizon.
 pub data Report {
   choices: List<Choice>,
   confidence: Confidence,
   start: time.YearMonth? = none,  // Month 1 on the calendar.
-} where choices.size > 0
+}
+  where choices.size > 0
+    and every choice in choices { choice.curve.chances.size == choices[0].curve.chances.size }
 
 pub fn Report.text(self) -> Text {
   var sections = [@monthly_table()] + @choices.map(choice => @summary(choice))

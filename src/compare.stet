@@ -19,6 +19,8 @@ pub fn quickest(curves: [Curve], confidence: Confidence) -> List<Int> {
       })
   }
 
+  claim result.is_empty() == every each in curves { each.month_reaching(confidence) is none }
+
   soonest = curves.filter_map(each => each.month_reaching(confidence)).min() else return []
   indexes_where(curves, each => each.month_reaching(confidence) == soonest)
 }

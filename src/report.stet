@@ -44,7 +44,16 @@ fn Report.monthly_table(self) -> Text {
     + unicode.format_table(rows, List.filled(rows[0].size, :right))
 }
 
+// True if the confidence isn't reached within the horizon.
+spec fn Report.falls_short(self, chances: Curve) -> Bool {
+  every chance in chances.chances { chance < @confidence }
+}
+
 fn Report.summary(self, choice: Choice) -> Text {
+  // A list that falls short gets no wait and no month, anywhere in its summary.
+  claim before span(_) { not @falls_short(choice.curve) }
+  claim before Report.label(_, _) { not @falls_short(choice.curve) }
+
   lines = standing(choice.list) + @wait_in_words(choice.curve)
   "{choice.list.name}\n" + lines.map(line => "  {line}\n").join("")
 }
@@ -65,6 +74,25 @@ table place_after(passes: Passes) -> Str {
 }
 
 fn Report.wait_in_words(self, chances: Curve) -> List<Text> {
+  // A list that falls short gets these two lines, and no others.
+  claim if @falls_short(chances) {
+    result.size == 2
+      and result[0] == "No date can be given with {percent(@confidence)} confidence."
+      and result[1]
+        == "The chance of an offer within {months(@horizon())} is "
+          + "{percent(chances.by_horizon())}."
+  }
+
+  // Any other is given its own range, and the month that ends it.
+  claim if chances.range(@confidence) is some(range) {
+    chance = chances.chances[range.last - 1]
+    result.size >= 2
+      and result[0] == advice(range, chance)
+      and result[1]
+        == "The chance of an offer by the end of month {@label(range.last)} is "
+          + "{percent(chance)}."
+  }
+
   range = chances.range(@confidence) else return [
     "No date can be given with {percent(@confidence)} confidence.",
     "The chance of an offer within {months(@horizon())} is {percent(chances.by_horizon())}.",
@@ -101,20 +129,43 @@ fn Report.comparison_table(self) -> Text {
     ["List", "Ahead today", "Wait at {percent(@confidence)}", "Offer within {months(@horizon())}"],
   ]
 
-  for choice in @choices {
-    wait = choice.curve.range(@confidence).map(range => span(range)) else "no date"
-    ahead = choice.list.ahead_today().sum()
-    rows.push([choice.list.name, "{ahead}", wait, "{choice.curve.by_horizon()}%"])
-  }
-
+  for choice in @choices { rows.push(@comparison_row(choice)) }
   "The lists compared\n\n" + unicode.format_table(rows, [:left, :right, :left, :right])
 }
 
+fn Report.comparison_row(self, choice: Choice) -> List<Text> {
+  // A list's wait is its own range, or "no date" if it falls short.
+  claim result.size == 4 and result[0] == choice.list.name
+  claim if @falls_short(choice.curve) { result[2] == "no date" }
+  claim if choice.curve.range(@confidence) is some(range) { result[2] == span(range) }
+
+  wait = choice.curve.range(@confidence).map(range => span(range)) else "no date"
+  ahead = choice.list.ahead_today().sum()
+  [choice.list.name, "{ahead}", wait, "{choice.curve.by_horizon()}%"]
+}
+
 fn Report.verdict(self) -> Text {
+  // It calls a list the quickest just when some list reaches the confidence.
+  claim result.starts_with("Quickest") == any choice in @choices { not @falls_short(choice.curve) }
+
+  // The lists that it calls so are those that `compare.quickest` picks.
+  claim if result.starts_with("Quickest") {
+    leaders = compare.quickest(@choices.map(choice => choice.curve), @confidence)
+    result.starts_with("Quickest to reach {percent(@confidence)} confidence: {@names(leaders)}.\n")
+  }
+
+  // It never gives a wait or a month.
+  claim never uses span
+  claim never uses Report.label
+
   curves = @choices.map(choice => choice.curve)
   target = "{percent(@confidence)} confidence"
   horizon = months(@horizon())
   quickest = compare.quickest(curves, @confidence)
+  prove every at, choice in @choices {
+    (curves[at].month_reaching(@confidence) is none) == @falls_short(choice.curve)
+  }
+
   if not quickest.is_empty() {
     return "Quickest to reach {target}: {@names(quickest)}.\n" + @rivals(curves, quickest)
   }

@@ -65,3 +65,89 @@ test "the verdict on a tie, and when no list has a date" {
   expect verdict_for([0, 0], [0, 0])
     == "On every list, the chance of an offer within 2 months is under 0.1%.\n"
 }
+
+// With few values, lists often tie, and chances often meet the confidence exactly or just miss it.
+table Level | chance: Chance {
+  nothing   | 0
+  least     | 0.1
+  long_shot | 10
+  near_miss | 89.9
+  usual     | 90
+  nearly    | 99.9
+  certain   | 100
+}
+
+type Target = Level where it is not :nothing
+type FewCurves = List<[Level; 4]> where 1 <= it.size <= 3
+
+// Returns the numbers in some text, other than its percentages.
+fn counts_in(text: Str) -> List<Int> {
+  text.words().filter_map(word => word.trim_chars(punctuation).to_int())
+}
+
+const punctuation = ascii_set("(),.")
+
+test "the whole report has a date just where one is due" (
+  levels: FewCurves,
+  target: Target,
+  has_start: Bool,
+) {
+  names: List<Text> = ["Town", "Hill", "Vale"]
+  curves = levels.map(four => four.map(level => level.chance).sorted())
+  report = Report {
+    choices: List.filled_by(curves.size, at => choice(names[at], curves[at])),
+    confidence: target.chance,
+    start: if has_start { time.YearMonth { year: 2027, month: 11 } } else { none },
+  }
+
+  paragraphs = report.text().split_text("\n\n").map(paragraph => paragraph.lines())
+  months_short = curves.map(chances => chances.count(chance => chance < target.chance))
+  for at, chances in curves {
+    figures =
+      paragraphs[1][1..].map(row => copy row.words().list().reversed()[curves.size - 1 - at])
+    expect figures == chances.map(chance => "{chance}%")
+
+    summary = paragraphs[2 + at]
+    expect summary[0] == names[at]
+    if months_short[at] == 4 {
+      expect summary[2].starts_with("  No date can be given")
+      expect counts_in(summary[2..].join(" ")) == [4]  // The only number is the horizon.
+    } else {
+      expect counts_in(summary[2]).last() == months_short[at] + 1
+      expect counts_in(summary[3]).first() == months_short[at] + 1
+    }
+  }
+
+  if curves.size == 1 {
+    expect paragraphs.size == 4
+    return
+  }
+
+  [.., _, rows, verdict, _] = paragraphs else panic("the report ends with the comparison")
+  expect paragraphs.size == curves.size + 6
+  for at, row in rows[1..] {
+    expect row.starts_with(names[at]) and row.ends_with(" {curves[at][3]}%")
+    expect row.contains("no date") == (months_short[at] == 4)
+    expect counts_in(row).last() == if months_short[at] == 4 { 14 } else { months_short[at] + 1 }
+  }
+
+  soonest = months_short.min() else panic("there's a list")
+  best = curves.map(chances => chances[3]).max() else panic("there's a list")
+  expect counts_in(verdict.join(" ")) == if soonest < 4 { List<Int>() } else { [4] }
+  expect verdict.any(line => line.contains("Quickest")) == (soonest < 4)
+
+  is_leader = List.filled_by(curves.size, at => {
+    if soonest < 4 { months_short[at] == soonest } else { best > 0 and curves[at][3] == best }
+  })
+
+  for at, chances in curves {
+    is_rival = best > 0 and any month in 0..4 {
+      every other, theirs in curves { not is_leader[other] or theirs[month] < chances[month] }
+    }
+
+    lines = verdict.filter(line => line.contains(names[at]))
+    expect lines.any(line => line.starts_with("Quickest") or line.starts_with("Best"))
+      == is_leader[at]
+    expect lines.any(line => line.starts_with("In some months")) == is_rival
+  }
+}

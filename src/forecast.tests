@@ -2,6 +2,8 @@ import ./housing { Band, Passes, Promotion }
 import ./model
 import ./odds { Odds, Outcome, Percent }
 import ./samples { odds_of, two_bands }
+import ./sampling
+import /test/floats
 
 test "first in the queue, with an even chance of a home each month" {
   list = HousingList { ..two_bands(urgent: 0, position: 1), vacancies: odds_of([50, 50]) }
@@ -148,4 +150,79 @@ test "a rush to join the household's band, or a lower one, changes nothing" (sma
   var bands = list.bands
   for edit band in bands[list.band..] { band.arrivals = Odds.always(1000) }
   expect forecast(HousingList { ..list, bands }, 8).chances == forecast(list, 8).chances
+}
+
+type Dozens = u32 where it <= 40
+type Several = u32 where it <= 6
+type LowRate = Percent where it <= 10
+
+// Lists that are too long for the model, with any rates, and promotions that pass nobody.
+data LongList {
+  bands: [(Dozens, (Few, Rate, Few)); 2],
+  others_ahead: Dozens,
+  promotions: [Several?; 2],  // The months since the last one.
+  vacancies: (Several, Rate, Several),
+  withdrawal: LowRate,
+  decline: Percent,
+}
+
+fn LongList.build(self) -> HousingList {
+  var bands = @bands.map(((waiting, (high, rate, low))) => {
+    Band { name: "", waiting, arrivals: either(high, rate, low) }
+  })
+
+  bands.push(Band { name: "", waiting: 100, arrivals: Odds.always(5) })
+
+  var promotions = List<Promotion>(), after_months: u32 = 0
+  for to in reverse 0..2 {
+    after_months += 1 + (@promotions[to] else continue)
+    promotions.push(Promotion { after_months, to, passes: :nobody })
+  }
+
+  HousingList {
+    name: "",
+    bands,
+    band: 2,
+    position: @others_ahead + 1,
+    promotions,
+    vacancies: either(@vacancies.0 + 2, @vacancies.1, @vacancies.2),
+    withdrawal: @withdrawal,
+    decline: @decline,
+  }
+}
+
+test "agrees with floats on longer lists, for two years" (long: LongList) {
+  set_time_limit(120s)
+  list = long.build()
+  figures = forecast(list, 24).chances
+  for at, chance in floats.chances(list, 24) { expect floats.rounds_down_to(chance, figures[at]) }
+}
+
+test "agrees with a sample of every person's choices, for each pair of promotions" {
+  set_time_limit(120s)
+  list = HousingList {
+    name: "",
+    bands: [
+      Band { name: "A", waiting: 3, arrivals: odds_of([30, 30, 30, 10]) },
+      Band { name: "B", waiting: 7, arrivals: odds_of([50, 30, 20]) },
+      Band { name: "C", waiting: 50, arrivals: Odds.always(5) },
+    ],
+    band: 2,
+    position: 9,
+    promotions: [
+      Promotion { after_months: 4, to: 1, passes: each(Passes.all) },
+      Promotion { after_months: 9, to: 0, passes: each(Passes.all) },
+    ],
+    vacancies: odds_of([20, 25, 25, 15, 10, 5]),
+    withdrawal: 1.5,
+    decline: 30,
+  }
+
+  runs = 10_000
+  figures = forecast(list, 18).chances
+  for at, share in sampling.chances(list, 18, runs) {
+    // Allow four standard errors on either side of the tenth of a percent that the figure covers.
+    middle = min(F64(figures[at].units) + 0.5, 999.5) / 1000.0
+    expect (share - middle).abs() <= 0.0005 + 4.0 * (middle * (1.0 - middle) / F64(runs)).sqrt()
+  }
 }

@@ -79,6 +79,11 @@ pub spec fn HousingList.ahead_in(self, group: Int) -> Int {
   @waiting_above(@band, group) + if is_own_group { @position - 1 } else { 0 }
 }
 
+// The first group is ahead in every month, and each other until its promotion.
+pub spec fn HousingList.groups_ahead(self, month: Int) -> Int {
+  @promotions.size + 1 - @promotions.count(promotion => promotion.after_months < month)
+}
+
 // True if a band is more urgent than the household's, given its promotions before this month.
 pub spec fn HousingList.is_above(self, band: Int, month: Int) -> Bool {
   0 <= band < @band and every promotion in @promotions {
@@ -129,6 +134,8 @@ pub fn HousingList.ahead_today(self) -> Ahead {
 
 // Returns how many groups are still ahead in a month. The coming month is month 1.
 pub fn HousingList.groups_in(self, month: Int) -> Size {
+  claim result == @groups_ahead(month)
+
   1 + @promotions.count(promotion => promotion.after_months >= month)
 }
 

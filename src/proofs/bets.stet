@@ -68,3 +68,19 @@ proof fn mean_is_exact(a: Int, x: Int, b: Int, y: Int, exact: Int) {
 
   unfold mean(a, x, b, y)
 }
+
+// Weights that are at most a percentage of `whole`, and at most the rest of it, don't beat the
+// mean.
+pub proof fn weighted_mean(
+  whole: Int,
+  percent: Percent,
+  x_weight: Int,
+  x: Int,
+  y_weight: Int,
+  y: Int,
+) {
+  require whole >= 0, x >= 0, y >= 0
+  require 1_000_000 * x_weight <= percent.units * whole
+  require 1_000_000 * y_weight <= (1_000_000 - percent.units) * whole
+  claim x_weight * x + y_weight * y <= whole * mean(percent.units, x, 1_000_000 - percent.units, y)
+}

@@ -43,14 +43,10 @@ fn stayers_among(scale: Scale, withdrawal: Percent, size: Size) -> Weights<Size>
 
 // Returns the chance of each sum of two independent counts.
 fn combine(scale: Scale, first: Weights<Size>, second: Weights<Size>) -> Weights<Size> {
-  claim every withdrawal: Percent {
-    every m: Size {
-      every n: Size {
-        if bounds_stayers(first, scale, withdrawal, m)
-            and bounds_stayers(second, scale, withdrawal, n) {
-          bounds_stayers(result, scale, withdrawal, m + n)
-        }
-      }
+  claim every withdrawal: Percent, m: Size, n: Size {
+    if bounds_stayers(first, scale, withdrawal, m)
+        and bounds_stayers(second, scale, withdrawal, n) {
+      bounds_stayers(result, scale, withdrawal, m + n)
     }
   }
 
@@ -81,14 +77,10 @@ fn combine(scale: Scale, first: Weights<Size>, second: Weights<Size>) -> Weights
   }
 
   both = sums.weights(scale)
-  prove every withdrawal: Percent {
-    every m: Size {
-      every n: Size {
-        if bounds_stayers(first, scale, withdrawal, m)
-            and bounds_stayers(second, scale, withdrawal, n) {
-          bounds_stayers(both, scale, withdrawal, m + n)
-        }
-      }
+  prove every withdrawal: Percent, m: Size, n: Size {
+    if bounds_stayers(first, scale, withdrawal, m)
+        and bounds_stayers(second, scale, withdrawal, n) {
+      bounds_stayers(both, scale, withdrawal, m + n)
     }
   } by {
     crowds_join(first, second, sums.products, both, scale, withdrawal, m, n)
@@ -130,10 +122,8 @@ pub fn Answers.new(scale: Scale, decline: Percent, largest: Size) -> Answers {
 }
 
 pub fn Answers.of_crowd(self, size: Size) -> read Answer {
-  claim every scale: Scale {
-    every decline: Percent {
-      if @are_for(scale, decline) { bounds_answer(result, scale, decline, size) }
-    }
+  claim every scale: Scale, decline: Percent {
+    if @are_for(scale, decline) { bounds_answer(result, scale, decline, size) }
   } by {
     if size >= @by_size.size {
       more_make_no_difference(result, scale, decline, @by_size.size - 1, size)

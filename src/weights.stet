@@ -17,7 +17,7 @@ pub type Weights<K> = Map<K, Weight>
 // It takes six places to hold a Percent.
 pub type Places = Size where it >= 6
 
-pub type Scale { pub readonly whole: Weight, percent_unit: Weight }
+pub type Scale { pub readonly whole: Weight, pub readonly percent_unit: Weight }
   claim @whole.value() > 0
   claim @whole.value() == 1_000_000 * @percent_unit.value()
 
@@ -30,6 +30,7 @@ pub fn Scale.new(places: Places) -> Scale {
 
 pub fn Scale.weight(self, percent: Percent) -> Weight {
   // The odds that are entered aren't rounded at all.
+  claim result.value() == percent.units * @percent_unit.value()
   claim 1_000_000 * result.value() == percent.units * @whole.value()
 
   @percent_unit.mul(Nat.from_u64(u64(percent.units)))

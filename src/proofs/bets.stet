@@ -84,3 +84,10 @@ pub proof fn weighted_mean(
   require 1_000_000 * y_weight <= (1_000_000 - percent.units) * whole
   claim x_weight * x + y_weight * y <= whole * mean(percent.units, x, 1_000_000 - percent.units, y)
 }
+
+// What a bet is worth with this many people ahead, and a plan to come.
+pub spec fn worth(ahead: [Int], then: Plan, bet: Bet) -> Int {
+  claim 0 <= result <= bet.prize
+
+  future(ahead, then).worth(bet)
+}

@@ -33,11 +33,16 @@ spec fn Crowd.joint_stake(
   first.sum(entry => @paired(entry.key, entry.value, second))
 }
 
-spec fn Crowd.paired(self, count: Int, weight: Weight, second: [MapEntry<Size, Weight>]) -> Int {
+pub spec fn Crowd.paired(
+  self,
+  count: Int,
+  weight: Weight,
+  second: [MapEntry<Size, Weight>],
+) -> Int {
   second.sum(entry => weight.value() * entry.value.value() * @worth(0, count + entry.key))
 }
 
-proof fn paired_is_a_product(
+pub proof fn paired_is_a_product(
   crowd: Crowd,
   count: Int,
   weight: Weight,

@@ -18,12 +18,19 @@ pub spec fn figure(list: HousingList, month: Int) -> Int {
   1000 * all.ways_to(:offer) / all.ways()
 }
 
+// True if there's no way for the end of a month to come without an offer.
+pub spec fn is_certain(list: HousingList, month: Int) -> Bool {
+  from_today(list, month).ways_to(:no_offer) == 0
+}
+
 pub spec fn from_today(list: HousingList, last: Int) -> Future {
   future(today(list), months(list, 1, last))
 }
 
 // How many people are ahead in each group.
 pub spec fn today(list: HousingList) -> [Int] {
+  claim every people in result { people >= 0 }
+
   range_list(0, list.promotions.size + 1).map(group => list.ahead_in(group))
 }
 

@@ -67,6 +67,7 @@ pub spec fn group_among(promotions: [Promotion], band: Int, cohort: Cohort) -> I
 // How many of a group are waiting today in the bands above this one.
 pub spec fn HousingList.waiting_above(self, band: Int, group: Int) -> Int {
   require band <= @bands.size
+  claim result >= 0
 
   if band <= 0 { return 0 }
   is_in_group = group_among(@promotions, band - 1, :waiting) == group

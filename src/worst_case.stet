@@ -1,18 +1,68 @@
 // What the household can count on, even if other people always do what helps it least. Rounded
 // arithmetic can't tell certain from nearly certain, and this can.
+part proofs/worst_case, proofs/floor, proofs/possible
+
 import big { Nat }
+import ./exact { Bet, Counted, Future, Plan }
 import ./housing { Ahead, HousingList }
-import ./odds { Count }
+import ./odds { Count, Odds, Outcome, Percent }
 import ./weights { Scale, Tally, Weight, Weights }
 
 // Returns the month of the offer with the fewest homes too, or none if that's past the horizon.
 pub fn month_at_worst(list: HousingList, horizon: Size) -> Int? {
+  // An offer is certain from that month on, and not before.
+  claim if result is some(month) { 1 <= month <= horizon }
+  claim every last in 1..=horizon {
+    exact.is_certain(list, last) == (result is some(month) and month <= last)
+  }
+
   var ahead = list.ahead_today()
+  prove ahead == exact.today(list)
   for month in 1..=horizon {
-    ahead = after_worst_month(list, month, ahead, list.vacancies.fewest()) else return month
+    invariant every last in 1..month { not exact.is_certain(list, last) }
+    invariant every last in month..=horizon {
+      bet = deciding_bet(list, last)
+      worst_until(list, exact.today(list), 1, last, bet)
+        == worst_until(list, ahead, month, last, bet)
+    }
+
+    after = after_worst_month(list, month, ahead)
+    prove every last in month..=horizon {
+      if after is none { exact.is_certain(list, last) }
+    } by {
+      worst_case_decides(list, last)
+    }
+
+    prove if after is not none { not exact.is_certain(list, month) } by {
+      worst_case_decides(list, month)
+    }
+
+    ahead = after else return month
   }
 
   none
+}
+
+// Returns who is still ahead after a month with the fewest homes, or none if there's been an offer.
+fn after_worst_month(list: HousingList, month: Int, take ahead: Ahead) -> Ahead? {
+  claim every last: Int, bet: Bet {
+    if last >= month {
+      worst_until(list, ahead, month, last, bet)
+        == if result is some(after) {
+          worst_until(list, after, month + 1, last, bet)
+        } else {
+          bet.on_offer()
+        }
+    }
+  } by {
+    later = exact.months(list, month + 1, last)
+    unfold worst_until(list, ahead, month, last, bet)
+    prove exact.months(list, month, last)
+      == exact.before_vacancies(list, month, exact.vacancies(list, later))
+    if result is some(after) { unfold worst_until(list, after, month + 1, last, bet) }
+  }
+
+  after_worst_homes(after_worst_arrivals(list, month, ahead), list.vacancies.fewest(), list.decline)
 }
 
 // The futures without an offer yet, when only the vacancies are left to chance.
@@ -28,7 +78,11 @@ pub fn WorstCase.advance(edit self, list: HousingList, month: Int) -> Weight {
   for outcome in list.vacancies.outcomes {
     chance = @scale.weight(outcome.percent)
     for ahead, weight in @waiting {
-      match after_worst_month(list, month, ahead, outcome.count) {
+      match after_worst_homes(
+        after_worst_arrivals(list, month, ahead),
+        outcome.count,
+        list.decline,
+      ) {
         some(after) => next.add(after, weight, chance)
         none => offered = offered.add(@scale.both(weight, chance))
       }
@@ -39,14 +93,57 @@ pub fn WorstCase.advance(edit self, list: HousingList, month: Int) -> Weight {
   offered
 }
 
-// Returns who is still ahead at the end of the month, or none if the household has had an offer.
-fn after_worst_month(list: HousingList, month: Int, take ahead: Ahead, homes: Count) -> Ahead? {
-  ahead.truncate(list.groups_in(month))
+// Returns who is ahead after a month's promotion, withdrawals and arrivals.
+fn after_worst_arrivals(list: HousingList, month: Int, take ahead: Ahead) -> Ahead {
+  claim every then: Plan, luck: Luck, bet: Bet {
+    at_worst(result, then, luck, bet)
+      == at_worst(ahead, exact.before_vacancies(list, month, then), luck, bet)
+  }
+
+  groups = list.groups_in(month)
+  ahead.truncate(groups)
+  prove ahead == exact.first_groups(old ahead, groups)
+  spec promoted = ahead
   if list.withdrawal == 100 { ahead = List.filled(ahead.size, 0) }
-  for arrivals in list.arrivals_ahead(month) { ahead[arrivals.group] += arrivals.odds.most() }
-  for _ in 0..homes {
-    group = try worst_taker(list, ahead)
+  prove every then: Plan, luck: Luck, bet: Bet {
+    at_worst(promoted, exact.withdrawals(0, groups, list.withdrawal, then), luck, bet)
+      == at_worst(ahead, then, luck, bet)
+  } by {
+    all_withdraw_or_none(promoted, 0, groups, list.withdrawal, ahead, then, luck, bet)
+  }
+
+  for band, arrivals in list.arrivals_ahead(month) {
+    invariant every then: Plan, luck: Luck, bet: Bet {
+      at_worst(ahead, exact.arrivals(list, month, band, then), luck, bet)
+        == at_worst(old ahead, exact.before_vacancies(list, month, then), luck, bet)
+    }
+
+    spec before = ahead
+    ahead[arrivals.group] += arrivals.odds.most()
+    prove ahead
+      == exact.with_people(before, arrivals.group, before[arrivals.group] + arrivals.odds.most())
+  }
+
+  ahead
+}
+
+// Returns who is still ahead once some homes are let, or none if the household has had an offer.
+fn after_worst_homes(take ahead: Ahead, homes: Count, decline: Percent) -> Ahead? {
+  claim every then: Plan, luck: Luck, bet: Bet {
+    worst_homes(ahead, homes, decline, then, luck, bet)
+      == if result is some(after) { at_worst(after, then, luck, bet) } else { bet.on_offer() }
+  }
+
+  for done in 0..homes {
+    invariant every then: Plan, luck: Luck, bet: Bet {
+      worst_homes(ahead, homes - done, decline, then, luck, bet)
+        == worst_homes(old ahead, homes, decline, then, luck, bet)
+    }
+
+    group = try worst_taker(ahead, decline)
+    spec before = ahead
     ahead[group] -= 1
+    prove ahead == exact.with_people(before, group, before[group] - 1)
   }
 
   ahead
@@ -54,9 +151,11 @@ fn after_worst_month(list: HousingList, month: Int, take ahead: Ahead, homes: Co
 
 // Returns the group that it helps least to house someone from, or none if nobody ahead could
 // accept.
-fn worst_taker(list: HousingList, ahead: Ahead) -> Int? {
-  if list.decline == 100 { return none }
-  if list.decline == 0 { return ahead.find_where(people => people > 0) }
+fn worst_taker(ahead: Ahead, decline: Percent) -> Int? {
+  claim result == taker(ahead, decline)
+
+  if decline == 100 { return none }
+  if decline == 0 { return ahead.find_where(people => people > 0) }
 
   // The home may get as far as the people whom the household would have passed soonest anyway.
   ahead.find_last_where(people => people > 0)

@@ -31,6 +31,7 @@ pub spec fn mean(a: Int, x: Int, b: Int, y: Int) -> Int {
   claim if a <= 0 { result == y }
   claim if a > 0 and b <= 0 { result == x }
   claim if a >= 0 and b >= 0 { a * x + b * y <= (a + b) * result }
+  claim if x >= 0 and y >= 0 and ((a > 0 and x > 0) or (b > 0 and y > 0)) { result > 0 }
 
   if a <= 0 { y } else if b <= 0 { x } else { (a * x + b * y).ceil_div(a + b) }
 }
@@ -90,4 +91,16 @@ pub spec fn worth(ahead: [Int], then: Plan, bet: Bet) -> Int {
   claim 0 <= result <= bet.prize
 
   future(ahead, then).worth(bet)
+}
+
+// A bet whose worth is the number of ways to an ending.
+pub spec fn Future.counting_bet(self, on: Ending) -> Bet { Bet { on, prize: @ways() } }
+
+pub proof fn mean_rises(a: Int, b: Int, x: Int, y: Int, higher_x: Int, higher_y: Int) {
+  require x <= higher_x, y <= higher_y
+  claim mean(a, x, b, y) <= mean(a, higher_x, b, higher_y)
+
+  unfold mean(a, x, b, y)
+  unfold mean(a, higher_x, b, higher_y)
+  prove if a > 0 and b > 0 { a * x + b * y <= a * higher_x + b * higher_y }
 }

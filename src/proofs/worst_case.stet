@@ -1,0 +1,176 @@
+// What the worst case is. floor.stet and possible.stet show that it's the real worst.
+part of worst_case
+
+pub spec type Luck = fewest_homes | homes_by_chance
+
+// What a bet on an offer is worth if other people always do what helps the household least.
+pub spec fn at_worst(ahead: [Int], plan: Plan, luck: Luck, bet: Bet) -> Int {
+  decreases (plan.length(), 0, 0)
+  claim 0 <= result <= bet.on_offer()
+
+  match plan {
+    :horizon => 0
+    :promotion(groups, then) => at_worst(exact.first_groups(ahead, groups), then, luck, bet)
+    :withdrawals(group, withdrawal, then) => at_worst(
+      if withdrawal == 100 { exact.with_people(ahead, group, 0) } else { ahead },
+      then,
+      luck,
+      bet,
+    )
+    :draw(outcomes, :arrivals(group), then) =>
+      at_worst(with_more(ahead, group, outcomes.last()?.count else 0), then, luck, bet)
+    :draw(outcomes, :homes(decline), then) => match luck {
+      :fewest_homes => worst_homes(ahead, outcomes.first()?.count else 0, decline, then, luck, bet)
+      :homes_by_chance => worst_draw(ahead, outcomes, decline, then, luck, bet)
+    }
+    :exactly(_, _, _) => 0  // A month's plan has none of these.
+  }
+}
+
+// The same over some months, with the fewest homes in each.
+spec fn worst_until(list: HousingList, ahead: [Int], first: Int, last: Int, bet: Bet) -> Int {
+  opaque
+
+  claim if first > last { result == 0 }
+
+  at_worst(ahead, exact.months(list, first, last), :fewest_homes, bet)
+}
+
+spec fn worst_draw(
+  ahead: [Int],
+  outcomes: [Outcome],
+  decline: Percent,
+  then: Plan,
+  luck: Luck,
+  bet: Bet,
+) -> Int {
+  decreases (then.length(), 2, outcomes.size)
+  claim 0 <= result <= bet.on_offer()
+
+  first = outcomes.first() else return 0
+  exact.mean(
+    first.percent.units,
+    worst_homes(ahead, first.count, decline, then, luck, bet),
+    outcomes[1..].sum(other => other.percent.units),
+    worst_draw(ahead, outcomes[1..], decline, then, luck, bet),
+  )
+}
+
+spec fn worst_homes(
+  ahead: [Int],
+  homes: Int,
+  decline: Percent,
+  then: Plan,
+  luck: Luck,
+  bet: Bet,
+) -> Int {
+  decreases (then.length(), 1, max(homes, 0))
+  claim 0 <= result <= bet.on_offer()
+
+  if homes <= 0 { return at_worst(ahead, then, luck, bet) }
+  group = taker(ahead, decline) else return bet.on_offer()
+  worst_homes(with_more(ahead, group, -1), homes - 1, decline, then, luck, bet)
+}
+
+spec fn taker(ahead: [Int], decline: Percent) -> Int? {
+  claim (result is none) == (decline == 100 or every people in ahead { people <= 0 })
+  claim if result is some(group) {
+    0 <= group < ahead.size and ahead[group] > 0 and every other, people in ahead {
+      people <= 0 or if decline == 0 { group <= other } else { other <= group }
+    }
+  }
+
+  if decline == 100 { return none }
+  if decline == 0 {
+    ahead.find_where(people => people > 0)
+  } else {
+    ahead.find_last_where(people => people > 0)
+  }
+}
+
+spec fn with_more(ahead: [Int], group: Int, more: Int) -> [Int] {
+  exact.with_people(ahead, group, exact.people_in(ahead, group) + more)
+}
+
+proof fn all_withdraw_or_none(
+  ahead: [Int],
+  group: Int,
+  groups: Int,
+  withdrawal: Percent,
+  after: [Int],
+  then: Plan,
+  luck: Luck,
+  bet: Bet,
+) {
+  require 0 <= group, after.size == ahead.size <= groups
+  require every at, people in after {
+    people == if withdrawal == 100 and at >= group { 0 } else { ahead[at] }
+  }
+
+  decreases groups - group
+  claim at_worst(ahead, exact.withdrawals(group, groups, withdrawal, then), luck, bet)
+    == at_worst(after, then, luck, bet)
+
+  if group >= groups {
+    prove after == ahead
+  } else {
+    next = if withdrawal == 100 { exact.with_people(ahead, group, 0) } else { ahead }
+    all_withdraw_or_none(next, group + 1, groups, withdrawal, after, then, luck, bet)
+  }
+}
+
+// With a withdrawal rate of 100%, the only future is the one in which everybody leaves.
+proof fn all_withdraw(ahead: [Int], group: Int, groups: Int, after: [Int], then: Plan, bet: Bet) {
+  require 0 <= group, after.size == ahead.size <= groups
+  require every at, people in after {
+    people == if at >= group { 0 } else { ahead[at] }
+  }
+
+  decreases groups - group
+  claim exact.worth(ahead, exact.withdrawals(group, groups, 100, then), bet)
+    == exact.worth(after, then, bet)
+
+  if group >= groups {
+    prove after == ahead
+  } else {
+    others = exact.withdrawals(group + 1, groups, 100, then)
+    group_withdraws(ahead, group, exact.people_in(ahead, group), others, bet)
+    all_withdraw(exact.with_people(ahead, group, 0), group + 1, groups, after, then, bet)
+  }
+}
+
+proof fn group_withdraws(ahead: [Int], group: Int, undecided: Int, then: Plan, bet: Bet) {
+  claim exact.deciding(ahead, group, 100, undecided, 0, then).worth(bet)
+    == exact.worth(exact.with_people(ahead, group, 0), then, bet)
+
+  if undecided > 0 { group_withdraws(ahead, group, undecided - 1, then, bet) }
+}
+
+spec fn nobody_in(groups: Int) -> [Int] {
+  claim result.size == max(groups, 0) and every people in result { people == 0 }
+
+  range_list(0, groups).map(_ => 0)
+}
+
+spec fn is_counts(ahead: [Int]) -> Bool {
+  every people in ahead { people >= 0 }
+}
+
+spec fn deciding_bet(list: HousingList, last: Int) -> Bet {
+  exact.from_today(list, last).counting_bet(:offer)
+}
+
+proof fn worst_case_decides(list: HousingList, last: Int) {
+  all = exact.from_today(list, last)
+  worst = worst_until(list, exact.today(list), 1, last, deciding_bet(list, last))
+  claim if worst == deciding_bet(list, last).on_offer() { exact.is_certain(list, last) }
+  claim if worst == 0 { not exact.is_certain(list, last) }
+
+  unfold worst_until(list, exact.today(list), 1, last, deciding_bet(list, last))
+  worst_case_is_a_floor(list, last, :fewest_homes, deciding_bet(list, last))
+  exact.worth_is_exact(all, deciding_bet(list, last), 1)
+  exact.worth_is_exact(all, all.counting_bet(:no_offer), 1)
+  exact.every_way_has_an_ending(all)
+  possible_months(list, 1, last)
+  possible_for(exact.months(list, 1, last), exact.today(list), all.ways())
+}

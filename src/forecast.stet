@@ -4,8 +4,11 @@
 // real list. So this finds a lower and an upper bound with far fewer places, and accepts a figure
 // only if both give it. Otherwise it starts again with more places. That ends, since with enough of
 // them both bounds are the exact chance.
+part proofs/forecast
+
 import big { Nat }
 import ./curve { Chance, Curve }
+import ./exact { Bet }
 import ./housing { HousingList }
 import ./outlook { Outlook }
 import ./weights { Places, Scale, Weight }
@@ -17,6 +20,16 @@ pub type Horizon = Int where it >= 1
 pub fn forecast(list: HousingList, horizon: Horizon, first_places: Places = 18) -> Curve {
   claim result.chances.size == horizon
 
+  // Every figure is the exact chance, rounded down.
+  claim every at, chance in result.chances { chance.units == exact.figure(list, at + 1) }
+
+  // It's 100% just when no way that things could go leaves the household without an offer.
+  claim every at, chance in result.chances {
+    (chance == 100) == exact.is_certain(list, at + 1)
+  } by {
+    full_marks_are_certain(list, at + 1)
+  }
+
   var places = first_places
   loop {
     if forecast_to_scale(list, horizon, Scale(places)) is some(curve) { return curve }
@@ -27,6 +40,9 @@ pub fn forecast(list: HousingList, horizon: Horizon, first_places: Places = 18) 
 // Returns none if the scale is too coarse to settle some month's figure.
 fn forecast_to_scale(list: HousingList, horizon: Horizon, scale: Scale) -> Curve? {
   claim if result is some(curve) { curve.chances.size == horizon }
+  claim if result is some(curve) {
+    every at, chance in curve.chances { chance.units == exact.figure(list, at + 1) }
+  }
 
   certain_from = worst_case.month_at_worst(list, horizon)
   var outlook = Outlook(list, scale), offered = Nat.zero()
@@ -38,6 +54,11 @@ fn forecast_to_scale(list: HousingList, horizon: Horizon, scale: Scale) -> Curve
       last.units * scale.whole.value() <= 1000 * max(offered.value(), offered_at_worst.value())
     }
 
+    invariant every at, chance in chances { chance.units == exact.figure(list, at + 1) }
+    invariant if certain_from is some(certain) { chances.size < certain }
+    invariant outlook_is_sound(outlook, offered, list, chances.size)
+    invariant worst_is_sound(worst, offered_at_worst, list, chances.size)
+
     month = chances.size + 1
     if certain_from == month { break }
 
@@ -47,10 +68,20 @@ fn forecast_to_scale(list: HousingList, horizon: Horizon, scale: Scale) -> Curve
     // When the vacancies alone decide, as with a 10% chance of a home for everyone, the outlook
     // needs thousands of places to get from 9.99…% to 10%. The worst case gets there at once.
     at_least = max(thousandths(offered, scale.whole), thousandths(offered_at_worst, scale.whole))
-    at_most = upper_bound(outlook.still_waiting(), scale.whole)
+    waiting = outlook.still_waiting()
+    at_most = upper_bound(waiting, scale.whole)
+    proof {
+      outlook_bounds_figure(outlook, offered, waiting, list, month, at_least, at_most)
+      worst_bounds_figure(worst, offered_at_worst, list, month, at_least)
+    }
+
     if at_least > at_most { panic("the bounds on a chance have crossed") }
     if at_least < at_most { return none }
     chances.push(Chance.units(at_least))
+  }
+
+  prove every month in chances.size + 1..=horizon { exact.figure(list, month) == 1000 } by {
+    full_marks_are_certain(list, month)
   }
 
   chances.grow_to(horizon, 100)
@@ -59,6 +90,8 @@ fn forecast_to_scale(list: HousingList, horizon: Horizon, scale: Scale) -> Curve
 
 // Returns the most thousandths that the chance of an offer could have, given that it isn't certain.
 fn upper_bound(waiting: Weight, whole: Weight) -> Int {
+  claim result == 999 or 1000 * (whole.value() - waiting.value()) < (result + 1) * whole.value()
+
   rest = whole.checked_sub(waiting) else panic("the chances add up to over 100%")
   min(thousandths(rest, whole), 999)
 }

@@ -26,15 +26,11 @@ pub fn Outlook.new(list: HousingList, scale: Scale) -> Outlook {
 }
 
 pub fn Outlook.still_waiting(self) -> Weight {
-  claim every bet: Bet {
-    if bet.on is :no_offer { @stake(:horizon, bet) == result.value() * bet.prize }
-  } by {
-    stake_at_the_horizon(@waiting.entry_list(), bet)
-  }
+  claim result.value() == @weight_waiting()
 
   var total = Nat.zero()
   for _, weight in @waiting {
-    invariant total.value() + weight_of(_rest.entry_list()) == weight_of(@waiting.entry_list())
+    invariant total.value() + weight_of(_rest.entry_list()) == @weight_waiting()
 
     total = total.add(weight)
   }

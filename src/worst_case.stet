@@ -66,30 +66,82 @@ fn after_worst_month(list: HousingList, month: Int, take ahead: Ahead) -> Ahead?
 }
 
 // The futures without an offer yet, when only the vacancies are left to chance.
-pub type WorstCase { scale: Scale, waiting: Weights<Ahead> }
+pub type WorstCase { pub readonly scale: Scale, waiting: Weights<Ahead> }
 
 pub fn WorstCase.new(list: HousingList, scale: Scale) -> WorstCase {
-  WorstCase { scale, waiting: Map.of_pairs([(list.ahead_today(), scale.whole)]) }
+  claim result.scale == scale
+  claim every last: Int, bet: Bet {
+    result.stake(exact.months(list, 1, last), bet)
+      <= scale.whole.value() * exact.from_today(list, last).worth(bet)
+  } by {
+    worst_case_is_a_floor(list, last, :homes_by_chance, bet)
+  }
+
+  today = list.ahead_today()
+  prove today == exact.today(list)
+  WorstCase { scale, waiting: Map.of_pairs([(today, scale.whole)]) }
 }
 
 // Plays out a month, and returns the chance that the first offer comes in it.
 pub fn WorstCase.advance(edit self, list: HousingList, month: Int) -> Weight {
+  claim every then: Plan, bet: Bet {
+    @stake(then, bet) + result.value() * bet.on_offer()
+      <= (old self).stake(exact.before_vacancies(list, month, exact.vacancies(list, then)), bet)
+  }
+
   var next = Tally<Ahead>(), offered = Nat.zero()
-  for outcome in list.vacancies.outcomes {
-    chance = @scale.weight(outcome.percent)
-    for ahead, weight in @waiting {
-      match after_worst_homes(
-        after_worst_arrivals(list, month, ahead),
-        outcome.count,
-        list.decline,
-      ) {
-        some(after) => next.add(after, weight, chance)
-        none => offered = offered.add(@scale.both(weight, chance))
-      }
+  for ahead, weight in @waiting {
+    invariant every then: Plan, bet: Bet {
+      whole = @scale.whole.value()
+      plan = exact.before_vacancies(list, month, exact.vacancies(list, then))
+      tallied(next, then, bet)
+          + whole * offered.value() * bet.on_offer()
+          + scaled(_rest.entry_list(), whole, plan, bet)
+        <= scaled(@waiting.entry_list(), whole, plan, bet)
     }
+
+    before_homes = after_worst_arrivals(list, month, ahead)
+    offered = offered.add(let_homes(list, @scale, before_homes, weight, edit next))
   }
 
   @waiting = next.weights(@scale)
+  offered
+}
+
+// Counts each number of vacancies that leaves the household waiting, and returns the chance of the
+// others.
+fn let_homes(
+  list: HousingList,
+  scale: Scale,
+  ahead: Ahead,
+  weight: Weight,
+  edit next: Tally<Ahead>,
+) -> Weight {
+  claim every then: Plan, bet: Bet {
+    whole = scale.whole.value()
+    tallied(next, then, bet) + whole * result.value() * bet.on_offer()
+      <= tallied(old next, then, bet)
+        + whole * weight.value()
+          * at_worst(ahead, exact.vacancies(list, then), :homes_by_chance, bet)
+  } by {
+    draw_adds_nothing(ahead, weight, scale, list.vacancies, list.decline, then, bet)
+  }
+
+  var offered = Nat.zero()
+  for at, outcome in list.vacancies.outcomes {
+    invariant every then: Plan, bet: Bet {
+      tallied(next, then, bet) + scale.whole.value() * offered.value() * bet.on_offer()
+        <= tallied(old next, then, bet)
+          + drawn(ahead, weight, scale, list.vacancies.outcomes[..at], list.decline, then, bet)
+    }
+
+    chance = scale.weight(outcome.percent)
+    match after_worst_homes(copy ahead, outcome.count, list.decline) {
+      some(after) => next.add(after, weight, chance)
+      none => offered = offered.add(scale.both(weight, chance))
+    }
+  }
+
   offered
 }
 

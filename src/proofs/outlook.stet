@@ -71,19 +71,19 @@ spec fn weight_of(entries: [MapEntry<Ahead, Nat>]) -> Int {
   entries.sum(entry => entry.value.value())
 }
 
-proof fn stake_at_the_horizon(entries: [MapEntry<Ahead, Nat>], bet: Bet) {
-  claim if bet.on is :no_offer {
-    staked(entries, :horizon, bet) == weight_of(entries) * bet.prize
-  }
+pub spec fn Outlook.weight_waiting(self) -> Int { weight_of(@waiting.entry_list()) }
 
-  if bet.on is :no_offer {
-    sum_scaled(
-      entries,
-      bet.prize,
-      entry => entry.value.value(),
-      entry => entry.value.value() * exact.worth(entry.key, :horizon, bet),
-    )
-  }
+// With nothing more to come, a bet against an offer wins in every future that's still waiting.
+pub proof fn Outlook.stake_at_the_horizon(self, then: Plan, bet: Bet) {
+  require then is :horizon, bet.on is :no_offer
+  claim @stake(then, bet) == @weight_waiting() * bet.prize
+
+  sum_scaled(
+    @waiting.entry_list(),
+    bet.prize,
+    entry => entry.value.value(),
+    entry => entry.value.value() * exact.worth(entry.key, then, bet),
+  )
 }
 
 spec fn stayers_stake(

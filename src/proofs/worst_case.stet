@@ -174,3 +174,138 @@ proof fn worst_case_decides(list: HousingList, last: Int) {
   possible_months(list, 1, last)
   possible_for(exact.months(list, 1, last), exact.today(list), all.ways())
 }
+
+// What a bet is worth at worst over all the futures without an offer yet, by weight.
+pub spec fn WorstCase.stake(self, then: Plan, bet: Bet) -> Int {
+  staked(@waiting.entry_list(), then, bet)
+}
+
+spec fn tallied(tally: Tally<Ahead>, then: Plan, bet: Bet) -> Int {
+  staked(tally.products.entry_list(), then, bet)
+}
+
+spec fn staked(entries: [MapEntry<Ahead, Nat>], then: Plan, bet: Bet) -> Int {
+  claim result >= 0
+
+  entries.sum(entry => entry.value.value() * at_worst(entry.key, then, :homes_by_chance, bet))
+}
+
+// A multiple of `staked`. The loop keeps the factor inside the sum, where the prover can follow it.
+spec fn scaled(entries: [MapEntry<Ahead, Nat>], factor: Int, then: Plan, bet: Bet) -> Int {
+  entries.sum(
+    entry => factor * entry.value.value() * at_worst(entry.key, then, :homes_by_chance, bet)
+  )
+}
+
+proof fn scaled_is_a_product(entries: [MapEntry<Ahead, Nat>], factor: Int, then: Plan, bet: Bet) {
+  about scaled(entries, factor, then, bet)
+  claim scaled(entries, factor, then, bet) == factor * staked(entries, then, bet)
+
+  sum_scaled(
+    entries,
+    factor,
+    entry => entry.value.value() * at_worst(entry.key, then, :homes_by_chance, bet),
+    entry => factor * entry.value.value() * at_worst(entry.key, then, :homes_by_chance, bet),
+  )
+}
+
+proof fn staked_after_adding(
+  after: [MapEntry<Ahead, Nat>],
+  before: [MapEntry<Ahead, Nat>],
+  ahead: Ahead,
+  amount: Int,
+  then: Plan,
+  bet: Bet,
+) {
+  about weights.is_added_to(after, before, ahead, amount), staked(after, then, bet)
+
+  require weights.is_added_to(after, before, ahead, amount)
+
+  claim staked(after, then, bet)
+    == staked(before, then, bet) + amount * at_worst(ahead, then, :homes_by_chance, bet)
+
+  weights.total_after_adding(
+    after,
+    before,
+    ahead,
+    amount,
+    key => at_worst(key, then, :homes_by_chance, bet),
+  )
+}
+
+proof fn staked_after_rounding(
+  rounded: [MapEntry<Ahead, Nat>],
+  products: [MapEntry<Ahead, Nat>],
+  whole: Int,
+  then: Plan,
+  bet: Bet,
+) {
+  about weights.is_rounded_from(rounded, products, whole), staked(rounded, then, bet)
+
+  require weights.is_rounded_from(rounded, products, whole)
+
+  claim whole * staked(rounded, then, bet) <= staked(products, then, bet)
+
+  weights.rounding_adds_nothing(
+    rounded,
+    products,
+    whole,
+    key => at_worst(key, then, :homes_by_chance, bet),
+  )
+}
+
+// What a bet is worth at worst after each of some numbers of vacancies, times its weight.
+spec fn drawn(
+  ahead: Ahead,
+  weight: Weight,
+  scale: Scale,
+  outcomes: [Outcome],
+  decline: Percent,
+  then: Plan,
+  bet: Bet,
+) -> Int {
+  outcomes.sum(outcome => {
+    weight.value() * (outcome.percent.units * scale.percent_unit.value())
+      * worst_homes(ahead, outcome.count, decline, then, :homes_by_chance, bet)
+  })
+}
+
+proof fn draw_adds_nothing(
+  ahead: Ahead,
+  weight: Weight,
+  scale: Scale,
+  odds: Odds,
+  decline: Percent,
+  then: Plan,
+  bet: Bet,
+) {
+  claim drawn(ahead, weight, scale, odds.outcomes, decline, then, bet)
+    <= scale.whole.value() * weight.value()
+      * worst_draw(ahead, odds.outcomes, decline, then, :homes_by_chance, bet)
+
+  outcomes_add_nothing(ahead, weight, scale, odds.outcomes, decline, then, bet)
+  prove odds.outcomes.sum(outcome => outcome.percent.units) == 1_000_000
+}
+
+proof fn outcomes_add_nothing(
+  ahead: Ahead,
+  weight: Weight,
+  scale: Scale,
+  outcomes: [Outcome],
+  decline: Percent,
+  then: Plan,
+  bet: Bet,
+) {
+  factor = weight.value() * scale.percent_unit.value()
+  mean = worst_draw(ahead, outcomes, decline, then, :homes_by_chance, bet)
+  claim drawn(ahead, weight, scale, outcomes, decline, then, bet)
+    <= factor * outcomes.sum(outcome => outcome.percent.units) * mean
+
+  first = outcomes.first() else return
+  outcomes_add_nothing(ahead, weight, scale, outcomes[1..], decline, then, bet)
+  a = first.percent.units
+  b = outcomes[1..].sum(outcome => outcome.percent.units)
+  x = worst_homes(ahead, first.count, decline, then, :homes_by_chance, bet)
+  y = worst_draw(ahead, outcomes[1..], decline, then, :homes_by_chance, bet)
+  prove factor * (a * x + b * y) <= factor * ((a + b) * mean)
+}

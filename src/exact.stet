@@ -1,7 +1,7 @@
 // What "the exact chance of an offer" means. This is the definition that the forecast is proved
 // against, so read it to see what that proof says. None of it runs, and it shares no code with the
 // forecast: it lists every way that the months could go, one person's choice at a time.
-part proofs/bets
+part proofs/bets, proofs/fairness
 
 import ./housing { HousingList }
 import ./odds { Outcome, Percent }
@@ -21,6 +21,29 @@ pub spec fn figure(list: HousingList, month: Int) -> Int {
 // True if there's no way for the end of a month to come without an offer.
 pub spec fn is_certain(list: HousingList, month: Int) -> Bool {
   from_today(list, month).ways_to(:no_offer) == 0
+}
+
+// However many people join the household's band or a lower one, or wait behind it today, its
+// chances are the same.
+pub proof fn those_behind_change_nothing(list: HousingList, other: HousingList, month: Int) {
+  require differ_only_behind(list, other)
+  claim figure(list, month) == figure(other, month)
+
+  same_months(list, other, 1, month)
+  prove every group in 0..=list.promotions.size {
+    list.ahead_in(group) == other.ahead_in(group)
+  } by {
+    same_waiting(list, other, list.band, group)
+  }
+
+  prove today(list) == today(other)
+}
+
+pub spec fn differ_only_behind(list: HousingList, other: HousingList) -> Bool {
+  (list.band, list.position, list.promotions) == (other.band, other.position, other.promotions)
+    and (list.vacancies, list.withdrawal, list.decline)
+      == (other.vacancies, other.withdrawal, other.decline)
+    and every band in 0..list.band { list.bands[band] == other.bands[band] }
 }
 
 pub spec fn from_today(list: HousingList, last: Int) -> Future {

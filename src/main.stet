@@ -3,6 +3,7 @@ import io
 import system
 import time
 import ./curve { Confidence }
+import ./exact
 import ./forecast { Horizon }
 import ./input
 import ./report { Choice, Report }
@@ -28,6 +29,17 @@ Options is cli.Cli {
 }
 
 fn run(options: Options) {
+  // The report is of the lists that were read, each with its own exact chances up to the horizon.
+  claim before Report.text(report) {
+    report.confidence == options.confidence
+      and every choice in report.choices {
+        choice.curve.chances.size == options.months and every at, chance in choice.curve.chances {
+          chance.units == exact.figure(choice.list, at + 1)
+        }
+      }
+      and any input.parse(_) returned lists { report.choices.map(choice => choice.list) == lists }
+  }
+
   lists = input.parse(io.reader_or_stdin(options.file.path()).read_all())
   choices = lists.map(list => Choice { list, curve: forecast.forecast(list, options.months) })
   text = Report { choices, confidence: options.confidence, start: options.start }.text()

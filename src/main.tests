@@ -71,3 +71,40 @@ test "a missing file or a wrong option exits with 2" with scenarios {
     }
   })
 }
+
+const example: [u8] = embed "../examples/two-lists.json"
+
+test "each of several lists is reported with its own chances, as README.md shows" with scenarios {
+  ending = """
+    36 (Jan 2030)      99.8%     64.0%
+
+    Riverside
+      Position 12 in band C, with 19 people ahead.
+      Moves up to band B after 12 months, to the back of that band.
+      Plan for a wait of 13 to 24 months, though it could be longer.
+      The chance of an offer by the end of month 24 (Jan 2029) is 90.1%.
+      The chance of one before month 13 (Feb 2028) is under 10%.
+
+    Old Town
+      Position 3 in band General, with 3 people ahead.
+      No date can be given with 90% confidence.
+      The chance of an offer within 36 months is 64%.
+
+    The lists compared
+
+    List       Ahead today  Wait at 90%      Offer within 36 months
+    Riverside           19  13 to 24 months                   99.8%
+    Old Town             3  no date                           64.0%
+
+    Quickest to reach 90% confidence: Riverside.
+    In some months the chance is better on Old Town, as the first table shows.
+
+    These chances are only as good as the odds entered. They aren't a promise.
+
+    """
+
+  with_tool(() => {
+    stdout = run_command("- --months 36 --start 2027-02", input: example).stdout
+    expect stdout.ends_with(ending)
+  })
+}

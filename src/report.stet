@@ -36,12 +36,17 @@ fn Report.label(self, month: Int) -> Text {
 
 fn Report.monthly_table(self) -> Text {
   var rows: List<List<Text>> = [["Month"] + @choices.map(choice => choice.list.name)]
-  for month in 1..=@horizon() {
-    rows.push([@label(month)] + @choices.map(choice => "{choice.curve.by_month(month)}%"))
-  }
-
+  for month in 1..=@horizon() { rows.push(@monthly_row(month)) }
   "Chance of an offer by the end of each month, rounded down\n\n"
     + unicode.format_table(rows, List.filled(rows[0].size, :right))
+}
+
+fn Report.monthly_row(self, month: Int) -> List<Text> {
+  // Each list's cell has its own figure for this month.
+  claim result.size == @choices.size + 1 and result[0] == @label(month)
+  claim every at, choice in @choices { result[at + 1] == "{choice.curve.chances[month - 1]}%" }
+
+  [@label(month)] + @choices.map(choice => "{choice.curve.by_month(month)}%")
 }
 
 // True if the confidence isn't reached within the horizon.

@@ -135,14 +135,24 @@ test "agrees with the model for each pair of promotions, when everything is unce
   expect forecast(list, 4).chances == model.chances(list, 4)
 }
 
-test "a promotion never makes the chances worse" (small: SmallList) {
-  list = small.build()
-  promoted = forecast(list, 8)
-  for at in 0..list.promotions.size {
-    promotions = list.promotions[..at] + list.promotions[at + 1..]
-    without = forecast(HousingList { ..list, promotions }, 8)
-    for month in 1..=8 { expect promoted.by_month(month) >= without.by_month(month) }
+// Expects that taking away any one promotion, or putting the last one off, helps in no month.
+fn expect_promotions_to_help(list: HousingList, horizon: Horizon) {
+  var worse =
+    List.filled_by(list.promotions.size, at => list.promotions[..at] + list.promotions[at + 1..])
+  if list.promotions.last() is some(last) {
+    later = Promotion { ..last, after_months: last.after_months + 1 }
+    worse.push(list.promotions[..list.promotions.size - 1] + [later])
   }
+
+  promoted = forecast(list, horizon)
+  for promotions in worse {
+    without = forecast(HousingList { ..list, promotions }, horizon)
+    for month in 1..=horizon { expect promoted.by_month(month) >= without.by_month(month) }
+  }
+}
+
+test "a promotion never makes the chances worse" (small: SmallList) {
+  expect_promotions_to_help(small.build(), 8)
 }
 
 test "a rush to join the household's band, or a lower one, changes nothing" (small: SmallList) {
@@ -198,9 +208,8 @@ test "agrees with floats on longer lists, for two years" (long: LongList) {
   for at, chance in floats.chances(list, 24) { expect floats.rounds_down_to(chance, figures[at]) }
 }
 
-test "agrees with a sample of every person's choices, for each pair of promotions" {
-  set_time_limit(120s)
-  list = HousingList {
+fn twice_promoted(first: Passes, second: Passes) -> HousingList {
+  HousingList {
     name: "",
     bands: [
       Band { name: "A", waiting: 3, arrivals: odds_of([30, 30, 30, 10]) },
@@ -210,14 +219,18 @@ test "agrees with a sample of every person's choices, for each pair of promotion
     band: 2,
     position: 9,
     promotions: [
-      Promotion { after_months: 4, to: 1, passes: each(Passes.all) },
-      Promotion { after_months: 9, to: 0, passes: each(Passes.all) },
+      Promotion { after_months: 4, to: 1, passes: first },
+      Promotion { after_months: 9, to: 0, passes: second },
     ],
     vacancies: odds_of([20, 25, 25, 15, 10, 5]),
     withdrawal: 1.5,
     decline: 30,
   }
+}
 
+test "agrees with a sample of every person's choices, for each pair of promotions" {
+  set_time_limit(120s)
+  list = twice_promoted(each(Passes.all), each(Passes.all))
   runs = 10_000
   figures = forecast(list, 18).chances
   for at, share in sampling.chances(list, 18, runs) {
@@ -225,4 +238,9 @@ test "agrees with a sample of every person's choices, for each pair of promotion
     middle = min(F64(figures[at].units) + 0.5, 999.5) / 1000.0
     expect (share - middle).abs() <= 0.0005 + 4.0 * (middle * (1.0 - middle) / F64(runs)).sqrt()
   }
+}
+
+test "a promotion never makes the chances worse on a longer list" {
+  set_time_limit(120s)
+  expect_promotions_to_help(twice_promoted(each(Passes.all), each(Passes.all)), 18)
 }

@@ -15,7 +15,6 @@ pub fn stayers(scale: Scale, withdrawal: Percent, sizes: Set<Size>) -> Map<Size,
   var last_size = 0, staying = stayers_among(scale, withdrawal, 0)
   for size in sizes.keys().sorted() {
     invariant bounds_stayers(staying, scale, withdrawal, last_size)
-    invariant every done, chances in by_size { bounds_stayers(chances, scale, withdrawal, done) }
 
     // The sizes are close together, so it's quickest to add a few people to the last crowd.
     staying = combine(scale, staying, stayers_among(scale, withdrawal, size - last_size))
@@ -28,7 +27,6 @@ pub fn stayers(scale: Scale, withdrawal: Percent, sizes: Set<Size>) -> Map<Size,
 
 fn stayers_among(scale: Scale, withdrawal: Percent, size: Size) -> Weights<Size> {
   claim bounds_stayers(result, scale, withdrawal, size) by {
-    if size == 0 { nobody_stays(result, scale, withdrawal) }
     if size == 1 { one_may_stay(result, scale, withdrawal) }
   }
 
@@ -105,7 +103,7 @@ pub fn Answers.new(scale: Scale, decline: Percent, largest: Size) -> Answers {
   var by_size: List<Answer> = [answer]
   proof nobody_answers(answer, scale, decline)
   while by_size.size <= largest and not answer.all_decline.is_zero() {
-    invariant by_size.size > 0 and bounds_answer(answer, scale, decline, by_size.size - 1)
+    // Each answer so far is within the exact chances for a crowd of its size.
     invariant every size, each in by_size { bounds_answer(each, scale, decline, size) }
 
     spec fewer = answer

@@ -30,11 +30,6 @@ pub proof fn those_behind_change_nothing(list: HousingList, other: HousingList, 
   claim figure(list, month) == figure(other, month)
 
   same_months(list, other, 1, month)
-  prove every group in 0..=list.promotions.size {
-    list.ahead_in(group) == other.ahead_in(group)
-  } by {
-    same_waiting(list, other, list.band, group)
-  }
 
   prove today(list) == today(other)
 }

@@ -80,10 +80,8 @@ fn forecast_to_scale(list: HousingList, horizon: Horizon, scale: Scale) -> Curve
     chances.push(Chance.units(at_least))
   }
 
-  prove every month in chances.size + 1..=horizon { exact.figure(list, month) == 1000 } by {
-    full_marks_are_certain(list, month)
-  }
-
+  // An offer is certain in any months that are left.
+  prove every month in chances.size + 1..=horizon { exact.figure(list, month) == 1000 }
   chances.grow_to(horizon, 100)
   Curve(chances)
 }

@@ -29,11 +29,7 @@ pub fn Outlook.still_waiting(self) -> Weight {
   claim result.value() == @weight_waiting()
 
   var total = Nat.zero()
-  for _, weight in @waiting {
-    invariant total.value() + weight_of(_rest.entry_list()) == @weight_waiting()
-
-    total = total.add(weight)
-  }
+  for _, weight in @waiting { total = total.add(weight) }
 
   total
 }
@@ -211,7 +207,6 @@ fn Outlook.let_homes(edit self, vacancies: Odds, decline: Percent) -> Weight {
   var homes = 0, offered_so_far = Nat.zero()
   proof no_homes_yet(self, decline)
   for at, outcome in vacancies.outcomes {
-    invariant homes >= 0 and every later in vacancies.outcomes[at..] { homes <= later.count }
     invariant has_let(old self, homes, decline, self, offered_so_far.value())
     invariant every then: Plan, bet: Bet {
       tallied(next, then, bet) + @scale.whole.value() * offered.value() * bet.on_offer()

@@ -23,7 +23,6 @@ pub type Scale { pub readonly whole: Weight, pub readonly percent_unit: Weight }
 
 pub fn Scale.new(places: Places) -> Scale {
   ten = Nat.from_u64(10)
-  proof big.exponents_add(10, 6, places - 6)
   prove big.power(10, 6) == 1_000_000
   Scale { whole: ten.pow(places), percent_unit: ten.pow(places - 6) }
 }

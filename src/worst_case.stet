@@ -17,9 +17,7 @@ pub fn month_at_worst(list: HousingList, horizon: Size) -> Int? {
   }
 
   var ahead = list.ahead_today()
-  prove ahead == exact.today(list)
   for month in 1..=horizon {
-    invariant every last in 1..month { not exact.is_certain(list, last) }
     invariant every last in month..=horizon {
       bet = deciding_bet(list, last)
       worst_until(list, exact.today(list), 1, last, bet)
@@ -54,12 +52,6 @@ fn after_worst_month(list: HousingList, month: Int, take ahead: Ahead) -> Ahead?
           bet.on_offer()
         }
     }
-  } by {
-    later = exact.months(list, month + 1, last)
-    unfold worst_until(list, ahead, month, last, bet)
-    prove exact.months(list, month, last)
-      == exact.before_vacancies(list, month, exact.vacancies(list, later))
-    if result is some(after) { unfold worst_until(list, after, month + 1, last, bet) }
   }
 
   after_worst_homes(after_worst_arrivals(list, month, ahead), list.vacancies.fewest(), list.decline)
@@ -154,7 +146,6 @@ fn after_worst_arrivals(list: HousingList, month: Int, take ahead: Ahead) -> Ahe
 
   groups = list.groups_in(month)
   ahead.truncate(groups)
-  prove ahead == exact.first_groups(old ahead, groups)
   spec promoted = ahead
   if list.withdrawal == 100 { ahead = List.filled(ahead.size, 0) }
   prove every then: Plan, luck: Luck, bet: Bet {
@@ -170,10 +161,7 @@ fn after_worst_arrivals(list: HousingList, month: Int, take ahead: Ahead) -> Ahe
         == at_worst(old ahead, exact.before_vacancies(list, month, then), luck, bet)
     }
 
-    spec before = ahead
     ahead[arrivals.group] += arrivals.odds.most()
-    prove ahead
-      == exact.with_people(before, arrivals.group, before[arrivals.group] + arrivals.odds.most())
   }
 
   ahead
@@ -193,9 +181,7 @@ fn after_worst_homes(take ahead: Ahead, homes: Count, decline: Percent) -> Ahead
     }
 
     group = try worst_taker(ahead, decline)
-    spec before = ahead
     ahead[group] -= 1
-    prove ahead == exact.with_people(before, group, before[group] - 1)
   }
 
   ahead

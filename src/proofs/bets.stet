@@ -66,8 +66,6 @@ pub proof fn worth_is_exact(all: Future, bet: Bet, each_way: Int) {
 proof fn mean_is_exact(a: Int, x: Int, b: Int, y: Int, exact: Int) {
   require a > 0, b > 0, a * x + b * y == (a + b) * exact
   claim mean(a, x, b, y) == exact
-
-  unfold mean(a, x, b, y)
 }
 
 // Weights that are at most a percentage of `whole`, and at most the rest of it, don't beat the
@@ -99,8 +97,4 @@ pub spec fn Future.counting_bet(self, on: Ending) -> Bet { Bet { on, prize: @way
 pub proof fn mean_rises(a: Int, b: Int, x: Int, y: Int, higher_x: Int, higher_y: Int) {
   require x <= higher_x, y <= higher_y
   claim mean(a, x, b, y) <= mean(a, higher_x, b, higher_y)
-
-  unfold mean(a, x, b, y)
-  unfold mean(a, higher_x, b, higher_y)
-  prove if a > 0 and b > 0 { a * x + b * y <= a * higher_x + b * higher_y }
 }

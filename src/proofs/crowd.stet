@@ -74,16 +74,6 @@ pub spec fn bounds_stayers(
   }
 }
 
-proof fn nobody_stays(staying: Weights<Size>, scale: Scale, withdrawal: Percent) {
-  entries = staying.entry_list()
-
-  require entries.size == 1, entries[0].key == 0, entries[0].value.value() == scale.whole.value()
-
-  claim bounds_stayers(staying, scale, withdrawal, 0)
-
-  unfold bounds_stayers(staying, scale, withdrawal, 0)
-}
-
 proof fn one_may_stay(staying: Weights<Size>, scale: Scale, withdrawal: Percent) {
   entries = staying.entry_list()
 
@@ -101,8 +91,6 @@ proof fn one_may_stay(staying: Weights<Size>, scale: Scale, withdrawal: Percent)
   } by {
     leaves = crowd.worth(0, 0)
     stays = crowd.worth(0, 1)
-    prove crowd.stake(entries, 0)
-      == entries[0].value.value() * leaves + entries[1].value.value() * stays
     prove crowd.worth(1, 0)
       == exact.mean(withdrawal.units, leaves, 1_000_000 - withdrawal.units, stays)
     exact.weighted_mean(
@@ -153,7 +141,6 @@ proof fn crowds_join(
       whole,
       count => crowd.worth(0, count),
     )
-    prove whole * crowd.stake(both.entry_list(), 0) <= crowd.stake(products.entry_list(), 0)
     prove every entry in first.entry_list() {
       crowd.stake(second.entry_list(), entry.key) <= whole * larger.worth(0, entry.key)
     } by {
@@ -176,10 +163,7 @@ proof fn crowds_join(
     prove crowd.joint_stake(first.entry_list(), second.entry_list())
       <= whole * larger.stake(first.entry_list(), 0)
     with_others_staying(first, scale, m, larger, 0)
-    prove crowd.stake(both.entry_list(), 0) <= larger.stake(first.entry_list(), 0)
   }
-
-  unfold bounds_stayers(both, scale, withdrawal, m + n)
 }
 
 pub proof fn with_others_staying(
@@ -193,7 +177,6 @@ pub proof fn with_others_staying(
   claim crowd.stake(staying.entry_list(), others) <= scale.whole.value() * crowd.worth(size, others)
 
   moved = Crowd { ..crowd, staying: crowd.staying + others }
-  unfold bounds_stayers(staying, scale, crowd.withdrawal, size)
   prove moved.stake(staying.entry_list(), 0) == crowd.stake(staying.entry_list(), others)
 }
 
@@ -251,15 +234,12 @@ pub proof fn answer_adds_nothing(
     <= scale.whole.value() * exact.asking(size, decline, all_decline, one_accepts).worth(bet)
 
   sequels = Sequels { all_decline, one_accepts, bet }
-  unfold bounds_answer(answer, scale, decline, size)
   prove sequels.stake(answer) <= scale.whole.value() * sequels.worth(decline, size)
 }
 
 proof fn nobody_answers(answer: Answer, scale: Scale, decline: Percent) {
   require answer.all_decline.value() == scale.whole.value(), answer.one_accepts.value() == 0
   claim bounds_answer(answer, scale, decline, 0)
-
-  unfold bounds_answer(answer, scale, decline, 0)
 }
 
 proof fn one_more_answers(
@@ -291,7 +271,6 @@ proof fn one_more_answers(
     Sequels { all_decline, one_accepts, bet } = sequels
     last = exact.by_chance(decline, all_decline, one_accepts)
     asked_in_two_parts(size, 1, decline, all_decline, one_accepts)
-    prove exact.asking(1, decline, all_decline, one_accepts) == last
     answer_adds_nothing(fewer, scale, decline, size, last, one_accepts, bet)
     exact.weighted_mean(
       reached,
@@ -302,8 +281,6 @@ proof fn one_more_answers(
       one_accepts.worth(bet),
     )
   }
-
-  unfold bounds_answer(answer, scale, decline, size + 1)
 }
 
 proof fn more_make_no_difference(
@@ -327,8 +304,6 @@ proof fn more_make_no_difference(
     asked_in_two_parts(size, larger - size, decline, all_decline, one_accepts)
     answer_adds_nothing(answer, scale, decline, size, others, one_accepts, bet)
   }
-
-  unfold bounds_answer(answer, scale, decline, larger)
 }
 
 proof fn asked_in_two_parts(

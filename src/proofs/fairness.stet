@@ -1,13 +1,6 @@
 // Why the people behind the household make no difference to its chances.
 part of exact
 
-proof fn same_waiting(list: HousingList, other: HousingList, band: Int, group: Int) {
-  require differ_only_behind(list, other), band <= list.band
-  claim list.waiting_above(band, group) == other.waiting_above(band, group)
-
-  if band > 0 { same_waiting(list, other, band - 1, group) }
-}
-
 proof fn same_months(list: HousingList, other: HousingList, first: Int, last: Int) {
   require differ_only_behind(list, other)
   decreases last + 1 - first

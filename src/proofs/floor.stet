@@ -28,13 +28,6 @@ proof fn front_after_change(ahead: [Int], group: Int, people: Int, groups: Int) 
   if groups > 0 { front_after_change(ahead, group, people, groups - 1) }
 }
 
-proof fn front_after_promotion(ahead: [Int], kept: Int, groups: Int) {
-  require groups <= exact.first_groups(ahead, kept).size
-  claim in_front(exact.first_groups(ahead, kept), groups) == in_front(ahead, groups)
-
-  if groups > 0 { front_after_promotion(ahead, kept, groups - 1) }
-}
-
 proof fn front_grows(ahead: [Int], fewer: Int, more: Int) {
   require is_counts(ahead), 0 <= fewer <= more <= ahead.size
   claim in_front(ahead, fewer) <= in_front(ahead, more)
@@ -53,17 +46,13 @@ proof fn still_no_worse(real: [Int], worst: [Int], group: Int, in_real: Int, in_
     exact.with_people(worst, group, in_worst),
   )
 
-  unfold is_no_worse(real, worst)
   real_after = exact.with_people(real, group, in_real)
   worst_after = exact.with_people(worst, group, in_worst)
   prove every groups in 0..=real.size {
     in_front(real_after, groups) <= in_front(worst_after, groups)
   } by {
     front_after_change(real, group, in_real, groups)
-    front_after_change(worst, group, in_worst, groups)
   }
-
-  unfold is_no_worse(real_after, worst_after)
 }
 
 // Housing anyone who could accept leaves no more people ahead than housing the worst taker does.
@@ -79,7 +68,6 @@ proof fn no_worse_after_a_home(
   require decline > 0 or every earlier in 0..group { real[earlier] == 0 }
   claim is_no_worse(with_more(real, group, -1), with_more(worst, worst_group, -1))
 
-  unfold is_no_worse(real, worst)
   real_after = with_more(real, group, -1)
   worst_after = with_more(worst, worst_group, -1)
   prove every groups in 0..=real.size {
@@ -88,14 +76,10 @@ proof fn no_worse_after_a_home(
     front_after_change(real, group, real[group] - 1, groups)
     front_after_change(worst, worst_group, worst[worst_group] - 1, groups)
     if worst_group < groups <= group {
-      front_grows(real, 0, groups)
       front_grows(real, groups, real.size)
-      front_grows(worst, 0, groups)
       front_grows(worst, groups, real.size)
     }
   }
-
-  unfold is_no_worse(real_after, worst_after)
 }
 
 spec data Queues { real: [Int], worst: [Int], luck: Luck, bet: Bet }
@@ -116,7 +100,6 @@ proof fn floor_for(plan: Plan, real: [Int], worst: [Int], luck: Luck, bet: Bet) 
   require is_floor(plan), is_no_worse(real, worst)
   claim at_worst(worst, plan, luck, bet) <= exact.worth(real, plan, bet)
 
-  unfold is_floor(plan)
   prove Queues { real, worst, luck, bet }.are_in_order(plan)
 }
 
@@ -126,7 +109,6 @@ pub proof fn worst_case_is_a_floor(list: HousingList, last: Int, luck: Luck, bet
     <= exact.from_today(list, last).worth(bet)
 
   floor_of_months(list, 1, last)
-  unfold is_no_worse(today, today)
   floor_for(exact.months(list, 1, last), today, today, luck, bet)
 }
 
@@ -134,10 +116,7 @@ proof fn floor_of_months(list: HousingList, first: Int, last: Int) {
   decreases last + 1 - first
   claim is_floor(exact.months(list, first, last))
 
-  if first > last {
-    unfold is_floor(:horizon)
-    return
-  }
+  if first > last { return }
 
   later = exact.months(list, first + 1, last)
   floor_of_months(list, first + 1, last)
@@ -163,17 +142,13 @@ proof fn floor_of_promotion(groups: Int, withdrawal: Percent, then: Plan) {
     no_worse_after_promotion(queues.real, queues.worst, groups)
     if withdrawal < 100 {
       floor_of_withdrawals(0, groups, withdrawal, then)
-      floor_for(leaving, real, worst, queues.luck, queues.bet)
     } else {
       nobody = nobody_in(real.size)
       all_withdraw(real, 0, groups, nobody, then, queues.bet)
       all_withdraw_or_none(worst, 0, groups, withdrawal, nobody, then, queues.luck, queues.bet)
-      unfold is_no_worse(nobody, nobody)
       floor_for(then, nobody, nobody, queues.luck, queues.bet)
     }
   }
-
-  unfold is_floor(:promotion(groups, leaving))
 }
 
 proof fn no_worse_after_promotion(real: [Int], worst: [Int], kept: Int) {
@@ -183,26 +158,6 @@ proof fn no_worse_after_promotion(real: [Int], worst: [Int], kept: Int) {
   require is_no_worse(real, worst)
 
   claim is_no_worse(real_after, worst_after) and real_after.size == worst_after.size
-
-  unfold is_no_worse(real, worst)
-  prove every groups in 0..=real_after.size {
-    in_front(real_after, groups) <= in_front(worst_after, groups)
-  } by {
-    front_after_promotion(real, kept, groups)
-    front_after_promotion(worst, kept, groups)
-  }
-
-  unfold is_no_worse(real_after, worst_after)
-}
-
-// Fewer people in one group is no worse.
-proof fn no_worse_with_fewer(real: [Int], worst: [Int], group: Int, people: Int) {
-  require is_no_worse(real, worst), 0 <= people <= exact.people_in(real, group)
-  claim is_no_worse(exact.with_people(real, group, people), worst)
-
-  unfold is_no_worse(real, worst)
-  still_no_worse(real, worst, group, people, exact.people_in(worst, group))
-  prove exact.with_people(worst, group, exact.people_in(worst, group)) == worst
 }
 
 proof fn floor_of_withdrawals(group: Int, groups: Int, withdrawal: Percent, then: Plan) {
@@ -217,11 +172,8 @@ proof fn floor_of_withdrawals(group: Int, groups: Int, withdrawal: Percent, then
   others = exact.withdrawals(group + 1, groups, withdrawal, then)
   floor_of_withdrawals(group + 1, groups, withdrawal, then)
   prove every queues: Queues { queues.are_in_order(plan) } by {
-    unfold is_no_worse(queues.real, queues.worst)
     floor_of_deciding(queues, group, withdrawal, exact.people_in(queues.real, group), 0, others)
   }
-
-  unfold is_floor(plan)
 }
 
 proof fn floor_of_deciding(
@@ -245,7 +197,6 @@ proof fn floor_of_deciding(
     floor_of_deciding(queues, group, withdrawal, undecided - 1, staying, then)
     floor_of_deciding(queues, group, withdrawal, undecided - 1, staying + 1, then)
   } else {
-    no_worse_with_fewer(real, worst, group, staying)
     floor_for(then, exact.with_people(real, group, staying), worst, luck, bet)
   }
 }
@@ -273,7 +224,6 @@ proof fn floor_of_draw(odds: Odds, counted: Counted, then: Plan) {
 
   claim is_floor(plan)
 
-  prove outcomes.size > 0
   fewest = outcomes[0].count
   most = outcomes[outcomes.size - 1].count
   prove every queues: Queues { queues.are_in_order(plan) } by {
@@ -297,8 +247,6 @@ proof fn floor_of_draw(odds: Odds, counted: Counted, then: Plan) {
       at_least_every_outcome(real, outcomes, counted, then, bet, at_worst(worst, plan, luck, bet))
     }
   }
-
-  unfold is_floor(plan)
 }
 
 proof fn at_least_every_outcome(
@@ -329,7 +277,6 @@ proof fn floor_of_newcomers(queues: Queues, count: Int, most: Int, group: Int, t
   claim at_worst(with_more(worst, group, most), then, luck, bet)
     <= exact.happening(real, count, :arrivals(group), then).worth(bet)
 
-  unfold is_no_worse(real, worst)
   still_no_worse(
     real,
     worst,
@@ -371,11 +318,7 @@ proof fn floor_of_homes(queues: Queues, homes: Int, fewer: Int, decline: Percent
   claim worst_homes(worst, fewer, decline, then, luck, bet)
     <= exact.happening(real, homes, :homes(decline), then).worth(bet)
 
-  if homes == 0 {
-    floor_for(then, real, worst, luck, bet)
-  } else {
-    floor_of_offering(queues, 0, homes, fewer, decline, then)
-  }
+  if homes > 0 { floor_of_offering(queues, 0, homes, fewer, decline, then) }
 }
 
 proof fn floor_of_offering(
@@ -396,7 +339,6 @@ proof fn floor_of_offering(
     <= exact.offering(real, group, decline, homes, then).worth(bet)
 
   if group == real.size { return }
-  unfold is_no_worse(real, worst)
   after = with_more(real, group, -1)
   if decline > 0 or real[group] == 0 {
     floor_of_offering(queues, group + 1, homes, fewer, decline, then)
@@ -404,7 +346,6 @@ proof fn floor_of_offering(
 
   if decline < 100 and real[group] > 0 {
     if fewer == 0 {
-      no_worse_with_fewer(real, worst, group, real[group] - 1)
       floor_of_homes(Queues { ..queues, real: after }, homes - 1, 0, decline, then)
     } else if taker(worst, decline) is some(worst_group) {
       no_worse_after_a_home(real, worst, decline, group, worst_group)
@@ -415,9 +356,6 @@ proof fn floor_of_offering(
         decline,
         then,
       )
-    } else {
-      front_grows(real, 0, real.size)
-      front_grows(worst, 0, real.size)
     }
   }
 

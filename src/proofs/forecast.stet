@@ -36,9 +36,7 @@ proof fn outlook_bounds_figure(
   claim if at_least * whole <= 1000 * offered.value() { at_least <= exact.figure(list, month) }
   claim exact.figure(list, month) <= at_most
 
-  backing = exact.from_today(list, month).counting_bet(:offer)
   against = exact.from_today(list, month).counting_bet(:no_offer)
-  prove outlook.stake(exact.months(list, month + 1, month), backing) >= 0
   if at_least * whole <= 1000 * offered.value() {
     figure_is_at_least(list, month, offered.value(), whole, at_least)
   }
@@ -60,8 +58,6 @@ proof fn worst_bounds_figure(
 
   claim if at_least * whole <= 1000 * offered.value() { at_least <= exact.figure(list, month) }
 
-  backing = exact.from_today(list, month).counting_bet(:offer)
-  prove worst.stake(exact.months(list, month + 1, month), backing) >= 0
   if at_least * whole <= 1000 * offered.value() {
     figure_is_at_least(list, month, offered.value(), whole, at_least)
   }
@@ -76,7 +72,6 @@ proof fn figure_is_at_least(list: HousingList, month: Int, offered: Int, whole: 
   claim bound <= exact.figure(list, month)
 
   exact.worth_is_exact(all, all.counting_bet(:offer), 1)
-  prove bound * whole * all.ways() <= 1000 * offered * all.ways()
   prove bound * all.ways() <= 1000 * all.ways_to(:offer)
 }
 
@@ -92,11 +87,8 @@ proof fn figure_is_at_most(list: HousingList, month: Int, waiting: Int, whole: I
   exact.worth_is_exact(all, all.counting_bet(:no_offer), 1)
   exact.every_way_has_an_ending(all)
   if bound != 999 {
-    prove 1000 * (whole - waiting) * all.ways() < (bound + 1) * whole * all.ways()
     prove whole * (1000 * all.ways_to(:offer)) < whole * ((bound + 1) * all.ways())
   }
-
-  prove 1000 * all.ways_to(:offer) < (bound + 1) * all.ways()
 }
 
 proof fn full_marks_are_certain(list: HousingList, month: Int) {

@@ -24,13 +24,6 @@ spec fn scaled(entries: [MapEntry<Ahead, Nat>], factor: Int, then: Plan, bet: Be
 proof fn scaled_is_a_product(entries: [MapEntry<Ahead, Nat>], factor: Int, then: Plan, bet: Bet) {
   about scaled(entries, factor, then, bet)
   claim scaled(entries, factor, then, bet) == factor * staked(entries, then, bet)
-
-  sum_scaled(
-    entries,
-    factor,
-    entry => entry.value.value() * exact.worth(entry.key, then, bet),
-    entry => factor * entry.value.value() * exact.worth(entry.key, then, bet),
-  )
 }
 
 proof fn staked_after_adding(
@@ -149,7 +142,6 @@ proof fn draw_adds_nothing(outlook: Outlook, odds: Odds, counted: Counted) {
       then,
       bet,
     )
-    prove odds.outcomes.sum(outcome => outcome.percent.units) == 1_000_000
   }
 }
 
@@ -187,10 +179,6 @@ proof fn entries_drawn(
     :draw(outcomes, counted, then),
     bet,
   )
-  prove unit * (
-    a * staked(entries, :exactly(first.count, counted, then), bet)
-      + b * staked(entries, :draw(others, counted, then), bet)
-  ) <= unit * ((a + b) * staked(entries, :draw(outcomes, counted, then), bet))
 }
 
 proof fn entries_forked(
@@ -249,8 +237,6 @@ spec fn has_let(
 
 proof fn no_homes_yet(outlook: Outlook, decline: Percent) {
   claim has_let(outlook, 0, decline, outlook, 0)
-
-  unfold has_let(outlook, 0, decline, outlook, 0)
 }
 
 proof fn has_let_for(
@@ -264,8 +250,6 @@ proof fn has_let_for(
   require has_let(before, homes, decline, after, offered)
   claim after.stake(rest.plan(decline, 0), rest.bet) + offered * rest.bet.on_offer()
     <= before.stake(rest.plan(decline, homes), rest.bet)
-
-  unfold has_let(before, homes, decline, after, offered)
 }
 
 proof fn one_more_home(
@@ -285,11 +269,8 @@ proof fn one_more_home(
     after.stake(rest.plan(decline, 0), rest.bet) + (so_far + offered) * rest.bet.on_offer()
       <= start.stake(rest.plan(decline, homes + 1), rest.bet)
   } by {
-    has_let_for(before, 1, decline, after, offered, rest)
     has_let_for(start, homes, decline, before, so_far, Sequel { ..rest, homes: rest.homes + 1 })
   }
-
-  unfold has_let(start, homes + 1, decline, after, so_far + offered)
 }
 
 proof fn no_homes_change_nothing(
@@ -334,7 +315,6 @@ proof fn outcome_adds_nothing(
 
     prove after.stake(then, bet) + offered * bet.on_offer()
       <= start.stake(:exactly(count, :homes(decline), then), bet)
-    prove whole * share * bet.on_offer() <= offered * chance * bet.on_offer()
   }
 }
 
@@ -364,9 +344,5 @@ proof fn group_adds_nothing(
     crowd.answer_adds_nothing(answer, scale, decline, ahead[group], passed_on, taken, rest.bet)
     prove whole * declined * passed_on.worth(rest.bet)
       <= vacant * answer.all_decline.value() * passed_on.worth(rest.bet)
-    prove vacant * (
-      answer.all_decline.value() * passed_on.worth(rest.bet)
-        + answer.one_accepts.value() * taken.worth(rest.bet)
-    ) <= vacant * (whole * rest.from_group(ahead, group, decline))
   }
 }

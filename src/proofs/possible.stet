@@ -23,7 +23,6 @@ proof fn possible_for(plan: Plan, ahead: [Int], prize: Int) {
   claim at_worst(ahead, plan, :fewest_homes, Bet { on: :offer, prize }) > 0
     or exact.worth(ahead, plan, Bet { on: :no_offer, prize }) > 0
 
-  unfold is_possible(plan)
   prove Trial { ahead, prize }.may_go_as_badly(plan)
 }
 
@@ -31,10 +30,7 @@ proof fn possible_months(list: HousingList, first: Int, last: Int) {
   decreases last + 1 - first
   claim is_possible(exact.months(list, first, last))
 
-  if first > last {
-    unfold is_possible(:horizon)
-    return
-  }
+  if first > last { return }
 
   later = exact.months(list, first + 1, last)
   possible_months(list, first + 1, last)
@@ -55,8 +51,6 @@ proof fn possible_promotion(groups: Int, then: Plan) {
   prove every trial: Trial { trial.may_go_as_badly(:promotion(groups, then)) } by {
     possible_for(then, exact.first_groups(trial.ahead, groups), trial.prize)
   }
-
-  unfold is_possible(:promotion(groups, then))
 }
 
 proof fn possible_withdrawals(group: Int, groups: Int, withdrawal: Percent, then: Plan) {
@@ -77,13 +71,9 @@ proof fn possible_withdrawals(group: Int, groups: Int, withdrawal: Percent, then
       group_withdraws(ahead, group, people, others, trial.backing(:no_offer))
       possible_for(others, exact.with_people(ahead, group, 0), prize)
     } else {
-      possible_for(others, ahead, prize)
-      prove exact.with_people(ahead, group, people) == ahead
       all_may_stay(ahead, group, withdrawal, people, 0, others, trial.backing(:no_offer))
     }
   }
-
-  unfold is_possible(plan)
 }
 
 proof fn all_may_stay(
@@ -124,7 +114,6 @@ proof fn possible_newcomers(odds: Odds, group: Int, then: Plan) {
 
   claim is_possible(plan)
 
-  prove outcomes.size > 0
   prove every trial: Trial { trial.may_go_as_badly(plan) } by {
     possible_for(
       then,
@@ -140,8 +129,6 @@ proof fn possible_newcomers(odds: Odds, group: Int, then: Plan) {
       trial.backing(:no_offer),
     )
   }
-
-  unfold is_possible(plan)
 }
 
 proof fn may_be_drawn(
@@ -158,7 +145,6 @@ proof fn may_be_drawn(
 
   if at > 0 {
     may_be_drawn(ahead, outcomes[1..], at - 1, counted, then, bet)
-    prove outcomes[1..].sum(other => other.percent.units) > 0
   }
 }
 
@@ -170,13 +156,9 @@ proof fn possible_vacancies(odds: Odds, decline: Percent, then: Plan) {
 
   claim is_possible(plan)
 
-  prove outcomes.size > 0
   prove every trial: Trial { trial.may_go_as_badly(plan) } by {
     possible_homes(trial, outcomes[0].count, decline, then)
-    may_be_drawn(trial.ahead, outcomes, 0, :homes(decline), then, trial.backing(:no_offer))
   }
-
-  unfold is_possible(plan)
 }
 
 proof fn possible_homes(trial: Trial, homes: Int, decline: Percent, then: Plan) {
@@ -186,9 +168,7 @@ proof fn possible_homes(trial: Trial, homes: Int, decline: Percent, then: Plan) 
   claim exact.happening(trial.ahead, homes, :homes(decline), then).worth(trial.backing(:no_offer))
     > 0
 
-  if homes == 0 {
-    possible_for(then, trial.ahead, trial.prize)
-  } else if taker(trial.ahead, decline) is some(group) {
+  if homes > 0 and taker(trial.ahead, decline) is some(group) {
     possible_homes(
       Trial { ..trial, ahead: with_more(trial.ahead, group, -1) },
       homes - 1,
@@ -220,8 +200,6 @@ proof fn may_be_housed(
   if group < housed {
     may_be_housed(ahead, group + 1, housed, decline, homes, then, bet)
     all_may_decline(ahead[group], decline, passed_on, taken, bet)
-  } else {
-    unfold exact.asking(ahead[group], decline, passed_on, taken)
   }
 }
 

@@ -79,7 +79,6 @@ pub proof fn total_after_adding<K: Key>(
   require is_added_to(after, before, key, amount)
   claim total(after, worth) == total(before, worth) + amount * worth(key)
 
-  unfold is_added_to(after, before, key, amount)
   if map_get(after, key) is some(sum) {
     map_sum_with(before, key, sum, entry => entry.value.value() * worth(entry.key))
   }
@@ -89,6 +88,4 @@ pub proof fn total_after_adding<K: Key>(
 pub proof fn share_of(share: Int, amount: Int, weight: Int, millionths: Int, whole: Int) {
   require whole > 0, whole * share <= amount * weight, 1_000_000 * weight == millionths * whole
   claim 1_000_000 * share <= millionths * amount
-
-  prove whole * (1_000_000 * share) <= whole * (millionths * amount)
 }

@@ -111,9 +111,7 @@ proof fn all_withdraw_or_none(
   claim at_worst(ahead, exact.withdrawals(group, groups, withdrawal, then), luck, bet)
     == at_worst(after, then, luck, bet)
 
-  if group >= groups {
-    prove after == ahead
-  } else {
+  if group < groups {
     next = if withdrawal == 100 { exact.with_people(ahead, group, 0) } else { ahead }
     all_withdraw_or_none(next, group + 1, groups, withdrawal, after, then, luck, bet)
   }
@@ -130,9 +128,7 @@ proof fn all_withdraw(ahead: [Int], group: Int, groups: Int, after: [Int], then:
   claim exact.worth(ahead, exact.withdrawals(group, groups, 100, then), bet)
     == exact.worth(after, then, bet)
 
-  if group >= groups {
-    prove after == ahead
-  } else {
+  if group < groups {
     others = exact.withdrawals(group + 1, groups, 100, then)
     group_withdraws(ahead, group, exact.people_in(ahead, group), others, bet)
     all_withdraw(exact.with_people(ahead, group, 0), group + 1, groups, after, then, bet)
@@ -166,7 +162,6 @@ proof fn worst_case_decides(list: HousingList, last: Int) {
   claim if worst == deciding_bet(list, last).on_offer() { exact.is_certain(list, last) }
   claim if worst == 0 { not exact.is_certain(list, last) }
 
-  unfold worst_until(list, exact.today(list), 1, last, deciding_bet(list, last))
   worst_case_is_a_floor(list, last, :fewest_homes, deciding_bet(list, last))
   exact.worth_is_exact(all, deciding_bet(list, last), 1)
   exact.worth_is_exact(all, all.counting_bet(:no_offer), 1)
@@ -200,13 +195,6 @@ spec fn scaled(entries: [MapEntry<Ahead, Nat>], factor: Int, then: Plan, bet: Be
 proof fn scaled_is_a_product(entries: [MapEntry<Ahead, Nat>], factor: Int, then: Plan, bet: Bet) {
   about scaled(entries, factor, then, bet)
   claim scaled(entries, factor, then, bet) == factor * staked(entries, then, bet)
-
-  sum_scaled(
-    entries,
-    factor,
-    entry => entry.value.value() * at_worst(entry.key, then, :homes_by_chance, bet),
-    entry => factor * entry.value.value() * at_worst(entry.key, then, :homes_by_chance, bet),
-  )
 }
 
 proof fn staked_after_adding(
@@ -284,7 +272,6 @@ proof fn draw_adds_nothing(
       * worst_draw(ahead, odds.outcomes, decline, then, :homes_by_chance, bet)
 
   outcomes_add_nothing(ahead, weight, scale, odds.outcomes, decline, then, bet)
-  prove odds.outcomes.sum(outcome => outcome.percent.units) == 1_000_000
 }
 
 proof fn outcomes_add_nothing(

@@ -60,6 +60,11 @@ pub fn Curve.range(self, confidence: Confidence) -> Range? {
     every chance in @chances[..range.first - 1] { chance < 10 }
   }
 
+  // It starts no sooner than that, unless the confidence is lower still.
+  claim if result is some(range) {
+    @chances[range.first - 1] >= 10 or (confidence < 10 and range.first == range.last)
+  }
+
   last = try @month_reaching(confidence)
   first = @month_reaching(min(long_shot, confidence)) else panic("a higher chance was reached")
   Range { first, last }

@@ -1,3 +1,4 @@
+import ./odds { Outcome }
 import ./samples
 
 const town = `
@@ -32,6 +33,63 @@ test "every field reaches the list" {
   }
 
   expect parse(file_of(town)) == [expected]
+}
+
+// Odds of two different counts, as they're entered and as they should be read.
+data TwoCounts { low: u16, gap: u16, percent: Percent }
+
+fn TwoCounts.high(self) -> Count { Count(@low) + @gap + 1 }
+
+fn TwoCounts.entered(self) -> Text { "\{\"{@high()}\": {@percent}, \"{@low}\": {100 - @percent}}" }
+
+fn TwoCounts.odds(self) -> Odds {
+  Odds([
+    Outcome { count: @low, percent: 100 - @percent },
+    Outcome { count: @high(), percent: @percent },
+  ])
+}
+
+test "any numbers reach the list as they were entered" (
+  bands: [(Count, TwoCounts); 3],
+  vacancies: TwoCounts,
+  rates: (Percent, Percent),
+  first_promotion: u16,
+  passes: (housing.Passes, housing.Passes),
+) {
+  position = max(bands[2].0, 1)
+  expected = HousingList {
+    name: "Town",
+    bands: List.filled_by(3, rank => {
+      waiting = if rank == 2 { position } else { bands[rank].0 }
+      Band { name: "band {rank}", waiting, arrivals: bands[rank].1.odds() }
+    }),
+    band: 2,
+    position,
+    promotions: [
+      Promotion { after_months: first_promotion, to: 1, passes: passes.0 },
+      Promotion { after_months: Count(first_promotion) + 7, to: 0, passes: passes.1 },
+    ],
+    vacancies: vacancies.odds(),
+    withdrawal: rates.0,
+    decline: rates.1,
+  }
+
+  entered_bands = List.filled_by(3, rank => """
+    \{"name": "band {rank}", "waiting": {expected.bands[rank].waiting},
+    "arrivals": {bands[rank].1.entered()}}
+    """)
+  promotions = expected.promotions.map(promotion => """
+    \{"after_months": {promotion.after_months}, "to": "band {promotion.to}",
+    "passes": "{promotion.passes.name}"}
+    """)
+  entered = """
+    \{"name": "Town", "band": "band 2", "position": {position},
+    "bands": [{entered_bands.join(",")}], "promotions": [{promotions.join(",")}],
+    "vacancies": {vacancies.entered()},
+    "withdrawal_percent": {rates.0}, "decline_percent": {rates.1}}
+    """
+
+  expect parse(file_of(entered)) == [expected]
 }
 
 test "the household has to be somewhere on the list" {

@@ -2,6 +2,8 @@ import ./housing { Promotion }
 import ./samples { two_bands }
 
 fn choice(name: Str, chances: List<Chance>) -> Choice {
+  require chances.size > 0, every at in 1..chances.size { chances[at - 1] <= chances[at] }
+
   Choice { list: HousingList { ..two_bands(urgent: 3, position: 12), name }, curve: Curve(chances) }
 }
 
@@ -36,6 +38,14 @@ test "the household's standing includes its promotions" {
       "Position 12 in band B, with 14 people ahead.",
       "Moves up to band A after 6 months, to the back of that band.",
     ]
+}
+
+test "each kind of promotion says whom it passes" {
+  expect Passes.all.map(passes => "{passes}: {place_after(passes)}") == [
+    "nobody: still behind those who were ahead",
+    "lower_bands: to the back of that band",
+    "lower_bands_and_newcomers: ahead of those who join it after today",
+  ]
 }
 
 test "several lists are compared, with no date for one that falls short" {

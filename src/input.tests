@@ -111,6 +111,11 @@ test "odds have to be complete" {
     == `lists[0].bands[0].arrivals: is needed for a more urgent band. For none, write {"0": 100}`
 }
 
+test "a count can't be given twice by spelling it differently" {
+  expect message_after(`"2": 60`, `"1": 50, "01": 10`)
+    == "lists[0].vacancies: the count 1 appears twice"
+}
+
 test "numbers have to be in range" {
   expect message_after("20", each("-1", "100.1", "0.00001"))
     .starts_with("lists[0].decline_percent: ")

@@ -8,13 +8,13 @@ pub type Count = u32
 
 pub data Outcome { count: Count, percent: Percent }
 
-// How many times something happens in a month. It lists only the counts that are possible.
+// How many times something happens in a month. It lists each possible count once.
 pub type Odds { pub readonly outcomes: List<Outcome> }
   claim @outcomes.sum(outcome => outcome.percent) == 100
   // Whether an offer is certain depends on the first and the last being the real extremes.
   claim every outcome in @outcomes { outcome.percent > 0 }
   claim every later in 0..@outcomes.size {
-    every earlier in 0..later { @outcomes[earlier].count <= @outcomes[later].count }
+    every earlier in 0..later { @outcomes[earlier].count < @outcomes[later].count }
   }
 
 pub type BadOdds = bad_count(Text) | bad_total(PercentTotal)

@@ -69,6 +69,7 @@ table Rate | percent: Percent {
 type Few = u32 where it <= 2
 
 fn either(high: u32, rate: Rate, low: u32) -> Odds {
+  if high == low { return Odds.always(low) }
   Odds([
     Outcome { count: high, percent: rate.percent },
     Outcome { count: low, percent: 100 - rate.percent },

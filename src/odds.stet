@@ -17,12 +17,13 @@ pub type Odds { pub readonly outcomes: List<Outcome> }
     every earlier in 0..later { @outcomes[earlier].count < @outcomes[later].count }
   }
 
-pub type BadOdds = bad_count(Text) | bad_total(PercentTotal)
+pub type BadOdds = bad_count(Text) | repeated_count(Count) | bad_total(PercentTotal)
 
 pub BadOdds is Shown {
   fn text(self) -> Text {
     match self {
       :bad_count(key) => "\"{key}\" isn't a count, such as \"0\" or \"2\""
+      :repeated_count(count) => "the count {count} appears twice"
       :bad_total(total) =>
         "the percentages add up to {total.text().without_trailing_zeros()}, not 100"
     }
@@ -30,10 +31,19 @@ pub BadOdds is Shown {
 }
 
 pub fn Odds.new(outcomes: [Outcome]) -> Odds {
-  // Odds are accepted just when they add up, and each count keeps the chance that it was given.
-  claim succeeds == (outcomes.sum(outcome => outcome.percent) == 100)
+  // Odds are accepted just when they add up and no count is given twice.
+  claim succeeds
+    == (outcomes.sum(outcome => outcome.percent) == 100
+      and outcomes.all_distinct(outcome => outcome.count))
+
+  // Each count keeps the chance that it was given.
   claim if succeeds {
     is_permutation(result.outcomes, outcomes.filter(outcome => outcome.percent > 0))
+  }
+
+  var seen = Set<Count>()
+  for outcome in outcomes {
+    if not seen.add(outcome.count) { fail BadOdds.repeated_count(outcome.count) }
   }
 
   possible = outcomes.filter(outcome => outcome.percent > 0).sorted_by(outcome => outcome.count)

@@ -16,3 +16,7 @@ test "odds have to add up to exactly 100" {
 test "a count is a whole number" {
   expect parse([(each("", "-1", "1.5", "two", "4294967296"), 100)]) fails BadOdds.bad_count(_)
 }
+
+test "a count is given once, even at 0%" {
+  expect parse([("1", 100), ("01", 0)]) fails BadOdds.repeated_count(1)
+}

@@ -60,6 +60,7 @@ test "a missing file or a wrong option exits with 2" with scenarios {
       == CommandResult { exit_code: 2, stderr: "waitodds: \"x\": no such file or folder\n" }
     for option in [
       "-m 0",
+      "-m 9223372036854775807",
       "-c 0",
       "-c 100.1",
       "-c 99.95",

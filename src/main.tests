@@ -73,6 +73,17 @@ test "a missing file or a wrong option exits with 2" with scenarios {
   })
 }
 
+test "any horizon gets its whole table, or is refused" (months: Int) with scenarios {
+  with_tool(() => {
+    result = run_command("town.json --months={months}")
+    if 1 <= months <= 12_000 {
+      expect result.exit_code == 0 and result.stdout.count("%\n") == months
+    } else {
+      expect result.exit_code == 2 and result.stdout == ""
+    }
+  })
+}
+
 const example: [u8] = embed "../examples/two-lists.json"
 
 test "each of several lists is reported with its own chances, as README.md shows" with scenarios {

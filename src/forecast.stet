@@ -14,7 +14,8 @@ import ./outlook { Outlook }
 import ./weights { Places, Scale, Weight }
 import ./worst_case { WorstCase }
 
-pub type Horizon = Int where it >= 1
+// A thousand years is far past any wait, and the table for it still fits in memory.
+pub type Horizon = Int where 1 <= it <= 12_000
 
 // The answer doesn't depend on `first_places`. The default is nearly always enough.
 pub fn forecast(list: HousingList, horizon: Horizon, first_places: Places = 18) -> Curve {

@@ -60,12 +60,14 @@ test "a missing file or a wrong option exits with 2" with scenarios {
       == CommandResult { exit_code: 2, stderr: "waitodds: \"x\": no such file or folder\n" }
     for option in [
       "-m 0",
+      "-m 12001",
       "-m 9223372036854775807",
       "-c 0",
       "-c 100.1",
       "-c 99.95",
       "--start 2027-13",
       "--start 2027-01 -m 999999999",
+      "--start 9999-12 -m 2",
     ] {
       result = run_command("town.json {option}")
       expect result.exit_code == 2 and result.stdout == ""
@@ -81,6 +83,12 @@ test "any horizon gets its whole table, or is refused" (months: Int) with scenar
     } else {
       expect result.exit_code == 2 and result.stdout == ""
     }
+  })
+}
+
+test "the longest horizon is a thousand years" with scenarios {
+  with_tool(() => {
+    expect run_command("town.json -m 12000").stdout.contains("\n12000  99.9%\n")
   })
 }
 

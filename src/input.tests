@@ -135,6 +135,14 @@ test "names have to be printable and distinct" {
   expect message_for(file_of("{town}, {town}")) == `lists: two are named "Town"`
 }
 
+test "a zero-width space doesn't make a name, or make two names differ" {
+  expect message_after("Town", `\u200b`)
+    == "lists[0].name: can't be blank or have control characters"
+
+  pasted = town.replace("Town", `Town\u200b`)
+  expect message_for(file_of("{pasted}, {town}")) == `lists: two are named "Town"`
+}
+
 test "a person's details, a repeated count and an empty file are refused" {
   expect message_after(`"position"`, `"surname": "Lee", "position"`)
     .starts_with("lists[0].surname: ")

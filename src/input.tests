@@ -143,6 +143,36 @@ test "a zero-width space doesn't make a name, or make two names differ" {
   expect message_for(file_of("{pasted}, {town}")) == `lists: two are named "Town"`
 }
 
+// Characters that print as nothing: a soft hyphen, joiners, a filler, a variation selector and a
+// tag.
+const unseen: List<Text> = [
+  "",
+  "\u{ad}",
+  "\u{200b}",
+  "\u{200d}",
+  "\u{2060}",
+  "\u{3164}",
+  "\u{fe0f}",
+  "\u{feff}",
+  "\u{e0041}",
+]
+
+const gaps: List<Text> = [" ", "  ", "\u{a0}", "\u{2009}", "\u{3000}"]
+
+test "names count as they look, whatever spaces and unseen characters they hold" {
+  hidden = each(unseen)
+  gap = each(gaps)
+  expect message_after("Town", "{hidden}{gap}{hidden}").starts_with("lists[0].name: can't be blank")
+
+  pasted = "{hidden}{gap}Ol{hidden}d{gap}{hidden}Town{hidden}"
+  pasted_list = town.replace("Town", pasted)
+  expect message_for(file_of("{pasted_list}, {town.replace("Town", "Old Town")}"))
+    == `lists: two are named "Old Town"`
+  expect message_for(file_of("{pasted_list}, {town.replace("Town", "OldTown")}")) == "accepted"
+  expect message_for(file_of(town.replace(`"A"`, "\"{pasted}\"").replace(`"B"`, `"Old Town"`)))
+    == `lists[0].bands: two are named "Old Town"`
+}
+
 test "a person's details, a repeated count and an empty file are refused" {
   expect message_after(`"position"`, `"surname": "Lee", "position"`)
     .starts_with("lists[0].surname: ")

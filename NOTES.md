@@ -28,4 +28,5 @@
   compared by their printed figures, and a tie names them all.
 - Each list is forecast alone. There's no combined chance for being on several at once.
 - Unknown fields are refused. Two lists, or two bands of one list, can't share a name, even in
-  different capitals.
+  different capitals, spacing or invisible characters.
+- Odds can't give the same count twice, even as "1" and "01".

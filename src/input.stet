@@ -8,7 +8,13 @@ import ./odds { Count, Odds, Percent }
 type Name = Text where is_name(it), "can't be blank or have control characters"
 
 fn is_name(text: Str) -> Bool {
-  not unicode.trim(text).is_empty() and not text.chars.any(char => char.is_unsafe_to_print())
+  not as_seen(text).is_empty() and not text.chars.any(char => char.is_unsafe_to_print())
+}
+
+// Returns a name's words with one space between them, and without characters that print as nothing.
+fn as_seen(text: Str) -> Text {
+  visible = Text.from_chars(text.char_list().filter(char => not unicode.is_default_ignorable(char)))
+  unicode.words(visible).join(" ")
 }
 
 type EnteredOdds = Map<Text, Percent>
@@ -50,7 +56,7 @@ pub fn parse(source: [u8]) -> List<HousingList> {
 fn check_distinct(names: [Name], place: Str) {
   var seen = Set<Text>()
   for name in names {
-    key = unicode.name_key(name)
+    key = unicode.name_key(as_seen(name))
     if seen.has(key) { fail mistake(place, "two are named \"{name}\"") }
     seen.add(key)
   }

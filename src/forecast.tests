@@ -56,6 +56,28 @@ test "a round chance on a long list takes no more places than usual" {
   expect forecast_to_scale(all_decline, 3, Scale(18))?.chances == [50, 75, 87.5]
 }
 
+// The household is last in band C, until a promotion to the empty band B takes it past all of C.
+fn passing_a_crowd(position: u32, after_months: u32, urgent: Odds, vacancies: Odds) -> HousingList {
+  HousingList {
+    name: "",
+    bands: [
+      Band { name: "A", waiting: 0, arrivals: urgent },
+      Band { name: "B", waiting: 0, arrivals: Odds.always(0) },
+      Band { name: "C", waiting: position, arrivals: Odds.always(0) },
+    ],
+    band: 2,
+    position,
+    promotions: [Promotion { after_months, to: 1, passes: :lower_bands }],
+    vacancies,
+    withdrawal: 1.5,
+  }
+}
+
+test "nor does a round chance that urgent arrivals have a part in" {
+  list = passing_a_crowd(2000, 12, urgent: odds_of([80, 20]), vacancies: odds_of([0, 50, 50]))
+  expect forecast_to_scale(list, 14, Scale(18))?.chances == List<Chance>.filled(12, 0) + [90, 99]
+}
+
 // Lists that are small enough for the model. The round rates give exact ties, and the awkward one
 // needs rounding.
 table Rate | percent: Percent {

@@ -78,6 +78,42 @@ test "nor does a round chance that urgent arrivals have a part in" {
   expect forecast_to_scale(list, 14, Scale(18))?.chances == List<Chance>.filled(12, 0) + [90, 99]
 }
 
+type Tens = Int where 0 <= it <= 10
+
+fn in_tens(high: u32, tens: Tens, low: u32) -> Odds {
+  percent = Percent.units(tens * 100_000)
+  Odds([Outcome { count: high, percent }, Outcome { count: low, percent: 100 - percent }])
+}
+
+// Why it makes next to no difference what the people in a crowd choose.
+type Bypass =
+  | promotion(Few)  // The household passes them all after some months.
+  | block(Tens)     // There's a home for all, unless a surge goes first. Up to half decline.
+
+test "the usual places are enough whenever arrivals and vacancies alone decide" (
+  bypass: Bypass,
+  urgent: Tens,
+  homes: Tens,
+  withdrawal: LowRate,
+) {
+  list = match bypass {
+    :promotion(after_months) =>
+      passing_a_crowd(200, after_months, in_tens(1, urgent, 0), in_tens(2, homes, 1))
+    :block(decline) => {
+      var swept = two_bands(urgent: 5, position: 30)
+      swept.bands[0].arrivals = in_tens(400, urgent, 0)
+      HousingList {
+        ..swept,
+        vacancies: in_tens(40, homes, 0),
+        decline: Percent.units(decline * 50_000),
+      }
+    }
+  }
+
+  expect forecast_to_scale(HousingList { ..list, withdrawal }, 4, Scale(18))?.chances
+    == forecast(HousingList { ..list, withdrawal: 0, decline: 0 }, 4).chances
+}
+
 // Lists that are small enough for the model. The round rates give exact ties, and the awkward one
 // needs rounding.
 table Rate | percent: Percent {

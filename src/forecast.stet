@@ -47,7 +47,7 @@ fn forecast_to_scale(list: HousingList, horizon: Horizon, scale: Scale) -> Curve
 
   certain_from = worst_case.month_at_worst(list, horizon)
   var outlook = Outlook(list, scale), offered = Nat.zero()
-  var worst = WorstCase(list, scale), offered_at_worst = Nat.zero()
+  var worst = WorstCase(list, scale), offered_at_worst = Nat.zero(), worst_months = 0
   var chances = List<Chance>()
   while chances.size < horizon {
     invariant every at in 1..chances.size { chances[at - 1] <= chances[at] }
@@ -58,22 +58,28 @@ fn forecast_to_scale(list: HousingList, horizon: Horizon, scale: Scale) -> Curve
     invariant every at, chance in chances { chance.units == exact.figure(list, at + 1) }
     invariant if certain_from is some(certain) { chances.size < certain }
     invariant outlook_is_sound(outlook, offered, list, chances.size)
-    invariant worst_is_sound(worst, offered_at_worst, list, chances.size)
+    invariant 0 <= worst_months <= chances.size
+    invariant worst_is_sound(worst, offered_at_worst, list, worst_months)
 
     month = chances.size + 1
     if certain_from == month { break }
 
     offered = offered.add(outlook.advance(list, month))
-    offered_at_worst = offered_at_worst.add(worst.advance(list, month))
-
-    // When the vacancies alone decide, as with a 10% chance of a home for everyone, the outlook
-    // needs thousands of places to get from 9.99…% to 10%. The worst case gets there at once.
-    at_least = max(thousandths(offered, scale.whole), thousandths(offered_at_worst, scale.whole))
     waiting = outlook.still_waiting()
     at_most = upper_bound(waiting, scale.whole)
+
+    // When arrivals and vacancies alone decide, as with a 10% chance of a home for everyone, the
+    // outlook needs thousands of places to get from 9.99…% to 10%. The worst case needs few, so
+    // it's brought up to date whenever the outlook leaves a figure open.
+    if thousandths(offered, scale.whole) < at_most {
+      catch_up(edit worst, edit offered_at_worst, list, worst_months, month)
+      worst_months = month
+    }
+
+    at_least = max(thousandths(offered, scale.whole), thousandths(offered_at_worst, scale.whole))
     proof {
       outlook_bounds_figure(outlook, offered, waiting, list, month, at_least, at_most)
-      worst_bounds_figure(worst, offered_at_worst, list, month, at_least)
+      worst_bounds_figure(worst, offered_at_worst, list, worst_months, month, at_least)
     }
 
     if at_least > at_most { panic("the bounds on a chance have crossed") }
@@ -85,6 +91,25 @@ fn forecast_to_scale(list: HousingList, horizon: Horizon, scale: Scale) -> Curve
   prove every month in chances.size + 1..=horizon { exact.figure(list, month) == 1000 }
   chances.grow_to(horizon, 100)
   Curve(chances)
+}
+
+// Plays out the worst case's months after those that are done, up to the last.
+fn catch_up(
+  edit worst: WorstCase,
+  edit offered: Weight,
+  list: HousingList,
+  done: Size,
+  last: Size,
+) {
+  proved require done <= last, worst_is_sound(worst, offered, list, done)
+  claim worst_is_sound(worst, offered, list, last)
+  claim worst.scale == old worst.scale and offered.value() >= (old offered).value()
+
+  for months_gone in done..last {
+    invariant worst_is_sound(worst, offered, list, months_gone)
+
+    offered = offered.add(worst.advance(list, months_gone + 1))
+  }
 }
 
 // Returns the most thousandths that the chance of an offer could have, given that it isn't certain.

@@ -8,7 +8,8 @@ import ./housing { Ahead, HousingList }
 import ./odds { Count, Odds, Outcome, Percent }
 import ./weights { Scale, Tally, Weight, Weights }
 
-// Returns the month of the offer with the fewest homes too, or none if that's past the horizon.
+// Returns the month of the offer with the most arrivals and the fewest homes too, or none if that's
+// past the horizon.
 pub fn month_at_worst(list: HousingList, horizon: Size) -> Int? {
   // An offer is certain from that month on, and not before.
   claim if result is some(month) { 1 <= month <= horizon }
@@ -41,7 +42,7 @@ pub fn month_at_worst(list: HousingList, horizon: Size) -> Int? {
   none
 }
 
-// Returns who is still ahead after a month with the fewest homes, or none if there's been an offer.
+// Returns who is still ahead after a month with the worst luck, or none if there's been an offer.
 fn after_worst_month(list: HousingList, month: Int, take ahead: Ahead) -> Ahead? {
   claim every last: Int, bet: Bet {
     if last >= month {
@@ -57,7 +58,7 @@ fn after_worst_month(list: HousingList, month: Int, take ahead: Ahead) -> Ahead?
   after_worst_homes(after_worst_arrivals(list, month, ahead), list.vacancies.fewest(), list.decline)
 }
 
-// The futures without an offer yet, when only the vacancies are left to chance.
+// The futures without an offer yet, when only the arrivals and vacancies are left to chance.
 pub type WorstCase { pub readonly scale: Scale, waiting: Weights<Ahead> }
 
 pub fn WorstCase.new(list: HousingList, scale: Scale) -> WorstCase {
@@ -66,7 +67,7 @@ pub fn WorstCase.new(list: HousingList, scale: Scale) -> WorstCase {
     result.stake(exact.months(list, 1, last), bet)
       <= scale.whole.value() * exact.from_today(list, last).worth(bet)
   } by {
-    worst_case_is_a_floor(list, last, :homes_by_chance, bet)
+    worst_case_is_a_floor(list, last, :by_chance, bet)
   }
 
   today = list.ahead_today()
@@ -81,29 +82,79 @@ pub fn WorstCase.advance(edit self, list: HousingList, month: Int) -> Weight {
       <= (old self).stake(exact.before_vacancies(list, month, exact.vacancies(list, then)), bet)
   }
 
+  @withdraw(list, month)
+  spec withdrawn = self
+  for band, arrivals in list.arrivals_ahead(month) {
+    invariant every then: Plan, bet: Bet {
+      @stake(exact.arrivals(list, month, band, then), bet)
+        <= withdrawn.stake(exact.arrivals(list, month, 0, then), bet)
+    }
+
+    _ = @draw(arrivals.odds, :arrivals(arrivals.group))
+  }
+
+  prove every then: Plan, bet: Bet {
+    @stake(then, bet) <= (old self).stake(exact.before_vacancies(list, month, then), bet)
+  }
+
+  @draw(list.vacancies, :homes(list.decline))
+}
+
+// Plays out a month's promotion and withdrawals.
+fn WorstCase.withdraw(edit self, list: HousingList, month: Int) {
+  claim every then: Plan, bet: Bet {
+    @stake(then, bet) <= (old self).stake(before_arrivals(list, month, then), bet)
+  }
+
+  var next = Tally<Ahead>()
+  for ahead, weight in @waiting {
+    invariant every then: Plan, bet: Bet {
+      whole = @scale.whole.value()
+      plan = before_arrivals(list, month, then)
+      tallied(next, then, bet) + scaled(_rest.entry_list(), whole, plan, bet)
+        <= scaled(@waiting.entry_list(), whole, plan, bet)
+    }
+
+    next.add(after_worst_withdrawals(list, month, ahead), weight, @scale.whole)
+  }
+
+  @waiting = next.weights(@scale)
+}
+
+// What some odds are the odds of.
+type Event =
+  | arrivals(Size)  // People who join this group.
+  | homes(Percent)  // Vacancies, with the chance that each offer is declined.
+
+// Draws a number of arrivals or homes, and returns the chance that it brings the first offer.
+fn WorstCase.draw(edit self, odds: Odds, event: Event) -> Weight {
+  claim every then: Plan, bet: Bet {
+    @stake(then, bet) + result.value() * bet.on_offer()
+      <= (old self).stake(:draw(odds.outcomes, event.counted(), then), bet)
+  }
+
   var next = Tally<Ahead>(), offered = Nat.zero()
   for ahead, weight in @waiting {
     invariant every then: Plan, bet: Bet {
       whole = @scale.whole.value()
-      plan = exact.before_vacancies(list, month, exact.vacancies(list, then))
+      plan: Plan = :draw(odds.outcomes, event.counted(), then)
       tallied(next, then, bet)
           + whole * offered.value() * bet.on_offer()
           + scaled(_rest.entry_list(), whole, plan, bet)
         <= scaled(@waiting.entry_list(), whole, plan, bet)
     }
 
-    before_homes = after_worst_arrivals(list, month, ahead)
-    offered = offered.add(let_homes(list, @scale, before_homes, weight, edit next))
+    offered = offered.add(add_outcomes(odds, event, @scale, ahead, weight, edit next))
   }
 
   @waiting = next.weights(@scale)
   offered
 }
 
-// Counts each number of vacancies that leaves the household waiting, and returns the chance of the
-// others.
-fn let_homes(
-  list: HousingList,
+// Counts each outcome that leaves the household waiting, and returns the chance of the others.
+fn add_outcomes(
+  odds: Odds,
+  event: Event,
   scale: Scale,
   ahead: Ahead,
   weight: Weight,
@@ -114,21 +165,21 @@ fn let_homes(
     tallied(next, then, bet) + whole * result.value() * bet.on_offer()
       <= tallied(old next, then, bet)
         + whole * weight.value()
-          * at_worst(ahead, exact.vacancies(list, then), :homes_by_chance, bet)
+          * at_worst(ahead, :draw(odds.outcomes, event.counted(), then), :by_chance, bet)
   } by {
-    draw_adds_nothing(ahead, weight, scale, list.vacancies, list.decline, then, bet)
+    draw_adds_nothing(ahead, weight, scale, odds, event.counted(), then, bet)
   }
 
   var offered = Nat.zero()
-  for at, outcome in list.vacancies.outcomes {
+  for at, outcome in odds.outcomes {
     invariant every then: Plan, bet: Bet {
       tallied(next, then, bet) + scale.whole.value() * offered.value() * bet.on_offer()
         <= tallied(old next, then, bet)
-          + drawn(ahead, weight, scale, list.vacancies.outcomes[..at], list.decline, then, bet)
+          + drawn(ahead, weight, scale, odds.outcomes[..at], event.counted(), then, bet)
     }
 
     chance = scale.weight(outcome.percent)
-    match after_worst_homes(copy ahead, outcome.count, list.decline) {
+    match after_worst_event(copy ahead, outcome.count, event) {
       some(after) => next.add(after, weight, chance)
       none => offered = offered.add(scale.both(weight, chance))
     }
@@ -137,11 +188,11 @@ fn let_homes(
   offered
 }
 
-// Returns who is ahead after a month's promotion, withdrawals and arrivals.
-fn after_worst_arrivals(list: HousingList, month: Int, take ahead: Ahead) -> Ahead {
+// Returns who is ahead after a month's promotion and withdrawals.
+fn after_worst_withdrawals(list: HousingList, month: Int, take ahead: Ahead) -> Ahead {
   claim every then: Plan, luck: Luck, bet: Bet {
     at_worst(result, then, luck, bet)
-      == at_worst(ahead, exact.before_vacancies(list, month, then), luck, bet)
+      == at_worst(ahead, before_arrivals(list, month, then), luck, bet)
   }
 
   groups = list.groups_in(month)
@@ -155,16 +206,43 @@ fn after_worst_arrivals(list: HousingList, month: Int, take ahead: Ahead) -> Ahe
     all_withdraw_or_none(promoted, 0, groups, list.withdrawal, ahead, then, luck, bet)
   }
 
+  ahead
+}
+
+// Returns who is ahead after those, and the most arrivals that there could be.
+fn after_worst_arrivals(list: HousingList, month: Int, take ahead: Ahead) -> Ahead {
+  claim every then: Plan, bet: Bet {
+    at_worst(result, then, :worst, bet)
+      == at_worst(ahead, exact.before_vacancies(list, month, then), :worst, bet)
+  }
+
+  ahead = after_worst_withdrawals(list, month, ahead)
   for band, arrivals in list.arrivals_ahead(month) {
-    invariant every then: Plan, luck: Luck, bet: Bet {
-      at_worst(ahead, exact.arrivals(list, month, band, then), luck, bet)
-        == at_worst(old ahead, exact.before_vacancies(list, month, then), luck, bet)
+    invariant every then: Plan, bet: Bet {
+      at_worst(ahead, exact.arrivals(list, month, band, then), :worst, bet)
+        == at_worst(old ahead, exact.before_vacancies(list, month, then), :worst, bet)
     }
 
     ahead[arrivals.group] += arrivals.odds.most()
   }
 
   ahead
+}
+
+// Returns who is ahead after some arrivals or homes, or none if the household has had an offer.
+fn after_worst_event(take ahead: Ahead, count: Count, event: Event) -> Ahead? {
+  claim every then: Plan, luck: Luck, bet: Bet {
+    worst_outcome(ahead, count, event.counted(), then, luck, bet)
+      == if result is some(after) { at_worst(after, then, luck, bet) } else { bet.on_offer() }
+  }
+
+  match event {
+    :arrivals(group) => {
+      ahead[group] += count
+      ahead
+    }
+    :homes(decline) => after_worst_homes(ahead, count, decline)
+  }
 }
 
 // Returns who is still ahead once some homes are let, or none if the household has had an offer.

@@ -228,8 +228,8 @@ proof fn floor_of_draw(odds: Odds, counted: Counted, then: Plan) {
   most = outcomes[outcomes.size - 1].count
   prove every queues: Queues { queues.are_in_order(plan) } by {
     Queues { real, worst, luck, bet } = queues
-    if counted is :homes(decline) and luck is :homes_by_chance {
-      floor_of_vacancies(queues, outcomes, decline, then)
+    if luck is :by_chance {
+      floor_of_outcomes(queues, outcomes, counted, then)
     } else {
       prove every outcome in outcomes {
         at_worst(worst, plan, luck, bet)
@@ -287,25 +287,29 @@ proof fn floor_of_newcomers(queues: Queues, count: Int, most: Int, group: Int, t
   floor_for(then, with_more(real, group, count), with_more(worst, group, most), luck, bet)
 }
 
-proof fn floor_of_vacancies(queues: Queues, outcomes: [Outcome], decline: Percent, then: Plan) {
+proof fn floor_of_outcomes(queues: Queues, outcomes: [Outcome], counted: Counted, then: Plan) {
   (real, worst, luck, bet) = (queues.real, queues.worst, queues.luck, queues.bet)
 
   require is_floor(then), is_no_worse(real, worst)
 
-  claim worst_draw(worst, outcomes, decline, then, luck, bet)
-    <= exact.drawing(real, outcomes, :homes(decline), then).worth(bet)
+  claim worst_draw(worst, outcomes, counted, then, luck, bet)
+    <= exact.drawing(real, outcomes, counted, then).worth(bet)
 
   first = outcomes.first() else return
   others = outcomes[1..]
-  floor_of_homes(queues, first.count, first.count, decline, then)
-  floor_of_vacancies(queues, others, decline, then)
+  match counted {
+    :arrivals(group) => floor_of_newcomers(queues, first.count, first.count, group, then)
+    :homes(decline) => floor_of_homes(queues, first.count, first.count, decline, then)
+  }
+
+  floor_of_outcomes(queues, others, counted, then)
   exact.mean_rises(
     first.percent.units,
     others.sum(other => other.percent.units),
-    worst_homes(worst, first.count, decline, then, luck, bet),
-    worst_draw(worst, others, decline, then, luck, bet),
-    exact.happening(real, first.count, :homes(decline), then).worth(bet),
-    exact.drawing(real, others, :homes(decline), then).worth(bet),
+    worst_outcome(worst, first.count, counted, then, luck, bet),
+    worst_draw(worst, others, counted, then, luck, bet),
+    exact.happening(real, first.count, counted, then).worth(bet),
+    exact.drawing(real, others, counted, then).worth(bet),
   )
 }
 

@@ -49,12 +49,13 @@ proof fn worst_bounds_figure(
   worst: WorstCase,
   offered: Weight,
   list: HousingList,
+  done: Size,
   month: Size,
   at_least: Int,
 ) {
   whole = worst.scale.whole.value()
 
-  require worst_is_sound(worst, offered, list, month)
+  require worst_is_sound(worst, offered, list, done), done <= month
 
   claim if at_least * whole <= 1000 * offered.value() { at_least <= exact.figure(list, month) }
 

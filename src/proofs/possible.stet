@@ -7,7 +7,7 @@ spec fn Trial.backing(self, on: exact.Ending) -> Bet { Bet { on, prize: @prize }
 
 spec fn Trial.may_go_as_badly(self, plan: Plan) -> Bool {
   not is_counts(@ahead)
-    or at_worst(@ahead, plan, :fewest_homes, @backing(:offer)) > 0
+    or at_worst(@ahead, plan, :worst, @backing(:offer)) > 0
     or exact.worth(@ahead, plan, @backing(:no_offer)) > 0
 }
 
@@ -20,7 +20,7 @@ spec fn is_possible(plan: Plan) -> Bool {
 
 proof fn possible_for(plan: Plan, ahead: [Int], prize: Int) {
   require is_possible(plan), is_counts(ahead), prize > 0
-  claim at_worst(ahead, plan, :fewest_homes, Bet { on: :offer, prize }) > 0
+  claim at_worst(ahead, plan, :worst, Bet { on: :offer, prize }) > 0
     or exact.worth(ahead, plan, Bet { on: :no_offer, prize }) > 0
 
   prove Trial { ahead, prize }.may_go_as_badly(plan)
@@ -163,7 +163,7 @@ proof fn possible_vacancies(odds: Odds, decline: Percent, then: Plan) {
 
 proof fn possible_homes(trial: Trial, homes: Int, decline: Percent, then: Plan) {
   require is_possible(then), is_counts(trial.ahead), homes >= 0
-  require worst_homes(trial.ahead, homes, decline, then, :fewest_homes, trial.backing(:offer)) == 0
+  require worst_homes(trial.ahead, homes, decline, then, :worst, trial.backing(:offer)) == 0
   decreases homes
   claim exact.happening(trial.ahead, homes, :homes(decline), then).worth(trial.backing(:no_offer))
     > 0

@@ -1,7 +1,9 @@
 // What the worst case is. floor.stet and possible.stet show that it's the real worst.
 part of worst_case
 
-pub spec type Luck = fewest_homes | homes_by_chance
+// The numbers of arrivals and homes are either the worst that they could be, or drawn by their
+// odds.
+pub spec type Luck = worst | by_chance
 
 // What a bet on an offer is worth if other people always do what helps the household least.
 pub spec fn at_worst(ahead: [Int], plan: Plan, luck: Luck, bet: Bet) -> Int {
@@ -17,43 +19,60 @@ pub spec fn at_worst(ahead: [Int], plan: Plan, luck: Luck, bet: Bet) -> Int {
       luck,
       bet,
     )
+    :draw(outcomes, counted, then) if luck is :by_chance =>
+      worst_draw(ahead, outcomes, counted, then, luck, bet)
     :draw(outcomes, :arrivals(group), then) =>
       at_worst(with_more(ahead, group, outcomes.last()?.count else 0), then, luck, bet)
-    :draw(outcomes, :homes(decline), then) => match luck {
-      :fewest_homes => worst_homes(ahead, outcomes.first()?.count else 0, decline, then, luck, bet)
-      :homes_by_chance => worst_draw(ahead, outcomes, decline, then, luck, bet)
-    }
+    :draw(outcomes, :homes(decline), then) =>
+      worst_homes(ahead, outcomes.first()?.count else 0, decline, then, luck, bet)
     :exactly(_, _, _) => 0  // A month's plan has none of these.
   }
 }
 
-// The same over some months, with the fewest homes in each.
+// The same over some months, with the worst luck in each.
 spec fn worst_until(list: HousingList, ahead: [Int], first: Int, last: Int, bet: Bet) -> Int {
   opaque
 
   claim if first > last { result == 0 }
 
-  at_worst(ahead, exact.months(list, first, last), :fewest_homes, bet)
+  at_worst(ahead, exact.months(list, first, last), :worst, bet)
 }
 
 spec fn worst_draw(
   ahead: [Int],
   outcomes: [Outcome],
-  decline: Percent,
+  counted: Counted,
   then: Plan,
   luck: Luck,
   bet: Bet,
 ) -> Int {
-  decreases (then.length(), 2, outcomes.size)
+  decreases (then.length(), 3, outcomes.size)
   claim 0 <= result <= bet.on_offer()
 
   first = outcomes.first() else return 0
   exact.mean(
     first.percent.units,
-    worst_homes(ahead, first.count, decline, then, luck, bet),
+    worst_outcome(ahead, first.count, counted, then, luck, bet),
     outcomes[1..].sum(other => other.percent.units),
-    worst_draw(ahead, outcomes[1..], decline, then, luck, bet),
+    worst_draw(ahead, outcomes[1..], counted, then, luck, bet),
   )
+}
+
+spec fn worst_outcome(
+  ahead: [Int],
+  count: Int,
+  counted: Counted,
+  then: Plan,
+  luck: Luck,
+  bet: Bet,
+) -> Int {
+  decreases (then.length(), 2, 0)
+  claim 0 <= result <= bet.on_offer()
+
+  match counted {
+    :arrivals(group) => at_worst(with_more(ahead, group, count), then, luck, bet)
+    :homes(decline) => worst_homes(ahead, count, decline, then, luck, bet)
+  }
 }
 
 spec fn worst_homes(
@@ -90,6 +109,18 @@ spec fn taker(ahead: [Int], decline: Percent) -> Int? {
 
 spec fn with_more(ahead: [Int], group: Int, more: Int) -> [Int] {
   exact.with_people(ahead, group, exact.people_in(ahead, group) + more)
+}
+
+spec fn before_arrivals(list: HousingList, month: Int, then: Plan) -> Plan {
+  groups = list.groups_ahead(month)
+  :promotion(groups, exact.withdrawals(0, groups, list.withdrawal, then))
+}
+
+spec fn Event.counted(self) -> Counted {
+  match self {
+    :arrivals(group) => :arrivals(group)
+    :homes(decline) => :homes(decline)
+  }
 }
 
 proof fn all_withdraw_or_none(
@@ -162,7 +193,7 @@ proof fn worst_case_decides(list: HousingList, last: Int) {
   claim if worst == deciding_bet(list, last).on_offer() { exact.is_certain(list, last) }
   claim if worst == 0 { not exact.is_certain(list, last) }
 
-  worst_case_is_a_floor(list, last, :fewest_homes, deciding_bet(list, last))
+  worst_case_is_a_floor(list, last, :worst, deciding_bet(list, last))
   exact.worth_is_exact(all, deciding_bet(list, last), 1)
   exact.worth_is_exact(all, all.counting_bet(:no_offer), 1)
   exact.every_way_has_an_ending(all)
@@ -182,14 +213,12 @@ spec fn tallied(tally: Tally<Ahead>, then: Plan, bet: Bet) -> Int {
 spec fn staked(entries: [MapEntry<Ahead, Nat>], then: Plan, bet: Bet) -> Int {
   claim result >= 0
 
-  entries.sum(entry => entry.value.value() * at_worst(entry.key, then, :homes_by_chance, bet))
+  entries.sum(entry => entry.value.value() * at_worst(entry.key, then, :by_chance, bet))
 }
 
 // A multiple of `staked`. The loop keeps the factor inside the sum, where the prover can follow it.
 spec fn scaled(entries: [MapEntry<Ahead, Nat>], factor: Int, then: Plan, bet: Bet) -> Int {
-  entries.sum(
-    entry => factor * entry.value.value() * at_worst(entry.key, then, :homes_by_chance, bet)
-  )
+  entries.sum(entry => factor * entry.value.value() * at_worst(entry.key, then, :by_chance, bet))
 }
 
 proof fn scaled_is_a_product(entries: [MapEntry<Ahead, Nat>], factor: Int, then: Plan, bet: Bet) {
@@ -210,14 +239,14 @@ proof fn staked_after_adding(
   require weights.is_added_to(after, before, ahead, amount)
 
   claim staked(after, then, bet)
-    == staked(before, then, bet) + amount * at_worst(ahead, then, :homes_by_chance, bet)
+    == staked(before, then, bet) + amount * at_worst(ahead, then, :by_chance, bet)
 
   weights.total_after_adding(
     after,
     before,
     ahead,
     amount,
-    key => at_worst(key, then, :homes_by_chance, bet),
+    key => at_worst(key, then, :by_chance, bet),
   )
 }
 
@@ -238,23 +267,23 @@ proof fn staked_after_rounding(
     rounded,
     products,
     whole,
-    key => at_worst(key, then, :homes_by_chance, bet),
+    key => at_worst(key, then, :by_chance, bet),
   )
 }
 
-// What a bet is worth at worst after each of some numbers of vacancies, times its weight.
+// What a bet is worth at worst after each of some numbers of arrivals or homes, times its weight.
 spec fn drawn(
   ahead: Ahead,
   weight: Weight,
   scale: Scale,
   outcomes: [Outcome],
-  decline: Percent,
+  counted: Counted,
   then: Plan,
   bet: Bet,
 ) -> Int {
   outcomes.sum(outcome => {
     weight.value() * (outcome.percent.units * scale.percent_unit.value())
-      * worst_homes(ahead, outcome.count, decline, then, :homes_by_chance, bet)
+      * worst_outcome(ahead, outcome.count, counted, then, :by_chance, bet)
   })
 }
 
@@ -263,15 +292,15 @@ proof fn draw_adds_nothing(
   weight: Weight,
   scale: Scale,
   odds: Odds,
-  decline: Percent,
+  counted: Counted,
   then: Plan,
   bet: Bet,
 ) {
-  claim drawn(ahead, weight, scale, odds.outcomes, decline, then, bet)
+  claim drawn(ahead, weight, scale, odds.outcomes, counted, then, bet)
     <= scale.whole.value() * weight.value()
-      * worst_draw(ahead, odds.outcomes, decline, then, :homes_by_chance, bet)
+      * worst_draw(ahead, odds.outcomes, counted, then, :by_chance, bet)
 
-  outcomes_add_nothing(ahead, weight, scale, odds.outcomes, decline, then, bet)
+  outcomes_add_nothing(ahead, weight, scale, odds.outcomes, counted, then, bet)
 }
 
 proof fn outcomes_add_nothing(
@@ -279,20 +308,20 @@ proof fn outcomes_add_nothing(
   weight: Weight,
   scale: Scale,
   outcomes: [Outcome],
-  decline: Percent,
+  counted: Counted,
   then: Plan,
   bet: Bet,
 ) {
   factor = weight.value() * scale.percent_unit.value()
-  mean = worst_draw(ahead, outcomes, decline, then, :homes_by_chance, bet)
-  claim drawn(ahead, weight, scale, outcomes, decline, then, bet)
+  mean = worst_draw(ahead, outcomes, counted, then, :by_chance, bet)
+  claim drawn(ahead, weight, scale, outcomes, counted, then, bet)
     <= factor * outcomes.sum(outcome => outcome.percent.units) * mean
 
   first = outcomes.first() else return
-  outcomes_add_nothing(ahead, weight, scale, outcomes[1..], decline, then, bet)
+  outcomes_add_nothing(ahead, weight, scale, outcomes[1..], counted, then, bet)
   a = first.percent.units
   b = outcomes[1..].sum(outcome => outcome.percent.units)
-  x = worst_homes(ahead, first.count, decline, then, :homes_by_chance, bet)
-  y = worst_draw(ahead, outcomes[1..], decline, then, :homes_by_chance, bet)
+  x = worst_outcome(ahead, first.count, counted, then, :by_chance, bet)
+  y = worst_draw(ahead, outcomes[1..], counted, then, :by_chance, bet)
   prove factor * (a * x + b * y) <= factor * ((a + b) * mean)
 }

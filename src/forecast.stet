@@ -47,12 +47,17 @@ fn forecast_to_scale(list: HousingList, horizon: Horizon, scale: Scale) -> Curve
 
   certain_from = worst_case.month_at_worst(list, horizon)
   var outlook = Outlook(list, scale), offered = Nat.zero()
-  var worst = WorstCase(list, scale), offered_at_worst = Nat.zero(), worst_months = 0
+
+  // The worst case settles a round chance only if it hasn't rounded anything, and each month's odds
+  // add a few places. They cost it far less than they would the outlook.
+  fine = Scale(8 * scale.places)
+  var worst = WorstCase(list, fine), offered_at_worst = Nat.zero(), worst_months = 0
   var chances = List<Chance>()
   while chances.size < horizon {
     invariant every at in 1..chances.size { chances[at - 1] <= chances[at] }
     invariant if chances.last() is some(last) {
-      last.units * scale.whole.value() <= 1000 * max(offered.value(), offered_at_worst.value())
+      last.units * scale.whole.value() <= 1000 * offered.value()
+        or last.units * fine.whole.value() <= 1000 * offered_at_worst.value()
     }
 
     invariant every at, chance in chances { chance.units == exact.figure(list, at + 1) }
@@ -69,14 +74,14 @@ fn forecast_to_scale(list: HousingList, horizon: Horizon, scale: Scale) -> Curve
     at_most = upper_bound(waiting, scale.whole)
 
     // When arrivals and vacancies alone decide, as with a 10% chance of a home for everyone, the
-    // outlook needs thousands of places to get from 9.99…% to 10%. The worst case needs few, so
+    // outlook needs thousands of places to get from 9.99…% to 10%. The worst case needs fewer, so
     // it's brought up to date whenever the outlook leaves a figure open.
     if thousandths(offered, scale.whole) < at_most {
       catch_up(edit worst, edit offered_at_worst, list, worst_months, month)
       worst_months = month
     }
 
-    at_least = max(thousandths(offered, scale.whole), thousandths(offered_at_worst, scale.whole))
+    at_least = max(thousandths(offered, scale.whole), thousandths(offered_at_worst, fine.whole))
     proof {
       outlook_bounds_figure(outlook, offered, waiting, list, month, at_least, at_most)
       worst_bounds_figure(worst, offered_at_worst, list, worst_months, month, at_least)

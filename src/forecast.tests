@@ -37,8 +37,17 @@ test "a promotion ends a wait that urgent arrivals would never let end" {
 test "a chance that exactly meets the confidence reaches it" {
   // Twelve or more heads in 23 tosses is exactly even, and takes 23 places to show.
   list = HousingList { ..two_bands(urgent: 0, position: 12), vacancies: odds_of([50, 50]) }
-  expect forecast_to_scale(list, 23, Scale(18)) is none
   expect forecast(list, 23).month_reaching(50) == 23
+
+  // If the tosses are withdrawals, the worst case is no help, so it takes a second try.
+  leaving = HousingList {
+    ..two_bands(urgent: 0, position: 24),
+    vacancies: Odds.always(12),
+    withdrawal: 50,
+  }
+
+  expect forecast_to_scale(leaving, 1, Scale(18)) is none
+  expect forecast(leaving, 1).month_reaching(50) == 1
 }
 
 test "a block with a home for everyone" {
@@ -76,6 +85,13 @@ fn passing_a_crowd(position: u32, after_months: u32, urgent: Odds, vacancies: Od
 test "nor does a round chance that urgent arrivals have a part in" {
   list = passing_a_crowd(2000, 12, urgent: odds_of([80, 20]), vacancies: odds_of([0, 50, 50]))
   expect forecast_to_scale(list, 14, Scale(18))?.chances == List<Chance>.filled(12, 0) + [90, 99]
+}
+
+test "nor does one that comes after two years of odds that aren't round" {
+  waiting = passing_a_crowd(500, 24, urgent: odds_of([83, 17]), vacancies: odds_of([35, 65]))
+  to_the_front = Promotion { after_months: 24, to: 0, passes: :lower_bands_and_newcomers }
+  list = HousingList { ..waiting, promotions: [to_the_front] }
+  expect forecast_to_scale(list, 25, Scale(18))?.by_month(25) == 65
 }
 
 type Tens = Int where 0 <= it <= 10

@@ -17,14 +17,18 @@ pub type Weights<K> = Map<K, Weight>
 // It takes six places to hold a Percent.
 pub type Places = Size where it >= 6
 
-pub type Scale { pub readonly whole: Weight, pub readonly percent_unit: Weight }
+pub type Scale {
+  pub readonly places: Places,
+  pub readonly whole: Weight,
+  pub readonly percent_unit: Weight,
+}
   claim @whole.value() > 0
   claim @whole.value() == 1_000_000 * @percent_unit.value()
 
 pub fn Scale.new(places: Places) -> Scale {
   ten = Nat.from_u64(10)
   prove big.power(10, 6) == 1_000_000
-  Scale { whole: ten.pow(places), percent_unit: ten.pow(places - 6) }
+  Scale { places, whole: ten.pow(places), percent_unit: ten.pow(places - 6) }
 }
 
 pub fn Scale.weight(self, percent: Percent) -> Weight {

@@ -24,7 +24,11 @@ pub fn Curve.horizon(self) -> Size { @chances.size }
 
 pub fn Curve.by_month(self, month: Int) -> Chance { @chances[month - 1] }
 
-pub fn Curve.by_horizon(self) -> Chance { @by_month(@horizon()) }
+pub fn Curve.by_horizon(self) -> Chance {
+  claim result == @chances.last()
+
+  @by_month(@horizon())
+}
 
 pub fn Curve.month_reaching(self, target: Confidence) -> Int? {
   claim (result is none) == every chance in @chances { chance < target }

@@ -32,6 +32,7 @@ fn run(options: Options) {
   // The report is of the lists that were read, each with its own exact chances up to the horizon.
   claim before Report.text(report) {
     report.confidence == options.confidence
+      and report.start == options.start
       and every choice in report.choices {
         choice.curve.chances.size == options.months and every at, chance in choice.curve.chances {
           chance.units == exact.figure(choice.list, at + 1)

@@ -25,7 +25,11 @@ pub fn Report.text(self) -> Text {
 
 const caveat: Text = "These chances are only as good as the odds entered. They aren't a promise.\n"
 
-fn Report.horizon(self) -> Size { @choices[0].curve.horizon() }
+fn Report.horizon(self) -> Size {
+  claim every choice in @choices { result == choice.curve.chances.size }
+
+  @choices[0].curve.horizon()
+}
 
 // Returns a month's number, followed by its date if the start is known, as in "3 (Apr 2027)".
 fn Report.label(self, month: Int) -> Text {
@@ -59,9 +63,14 @@ fn Report.summary(self, choice: Choice) -> Text {
   claim before span(_) { not @falls_short(choice.curve) }
   claim before Report.label(_, _) { not @falls_short(choice.curve) }
 
-  lines = standing(choice.list) + @wait_in_words(choice.curve)
-  "{choice.list.name}\n" + lines.map(line => "  {line}\n").join("")
+  // It's headed by the list's name, and ends with all that's said of that list's own wait.
+  claim result.starts_with("{choice.list.name}\n")
+  claim result.ends_with(indented(@wait_in_words(choice.curve)))
+
+  "{choice.list.name}\n" + indented(standing(choice.list)) + indented(@wait_in_words(choice.curve))
 }
+
+fn indented(lines: [Text]) -> Text { lines.map(line => "  {line}\n").join("") }
 
 fn standing(list: HousingList) -> List<Text> {
   ahead = list.ahead_today().sum().with_noun("person", "people")
@@ -98,6 +107,14 @@ fn Report.wait_in_words(self, chances: Curve) -> List<Text> {
           + "{percent(chance)}."
   }
 
+  // The only other month that it's given is the one that starts the range.
+  claim if chances.range(@confidence) is some(range) {
+    result.size == (if range.first == 1 { 2 } else { 3 })
+      and (range.first == 1
+        or result[2]
+          == "The chance of one before month {@label(range.first)} is under {percent(10)}.")
+  }
+
   range = chances.range(@confidence) else return [
     "No date can be given with {percent(@confidence)} confidence.",
     "The chance of an offer within {months(@horizon())} is {percent(chances.by_horizon())}.",
@@ -118,6 +135,10 @@ fn Report.wait_in_words(self, chances: Curve) -> List<Text> {
 }
 
 fn advice(range: Range, chance: Chance) -> Text {
+  // It gives the whole range, with a warning unless an offer is certain by the end of it.
+  claim result.contains(span(range))
+  claim result.ends_with(" be longer.") or chance == 100
+
   if chance < 50 {
     return "With luck the wait is {span(range)}, but it's likely to be longer."
   }
@@ -144,6 +165,9 @@ fn Report.comparison_row(self, choice: Choice) -> List<Text> {
   claim if @falls_short(choice.curve) { result[2] == "no date" }
   claim if choice.curve.range(@confidence) is some(range) { result[2] == span(range) }
 
+  // Its chance is its own, at the horizon.
+  claim choice.curve.chances.last() is some(last) and result[3] == "{last}%"
+
   wait = choice.curve.range(@confidence).map(range => span(range)) else "no date"
   ahead = choice.list.ahead_today().sum()
   [choice.list.name, "{ahead}", wait, "{choice.curve.by_horizon()}%"]
@@ -157,6 +181,11 @@ fn Report.verdict(self) -> Text {
   claim if result.starts_with("Quickest") {
     leaders = compare.quickest(@choices.map(choice => choice.curve), @confidence)
     result.starts_with("Quickest to reach {percent(@confidence)} confidence: {@names(leaders)}.\n")
+  }
+
+  // Otherwise the best chance is judged at the horizon, among these lists.
+  claim before compare.likeliest(judged, month) {
+    month == @horizon() and judged == @choices.map(choice => choice.curve)
   }
 
   // It never gives a wait or a month.

@@ -10,6 +10,13 @@
   the caseworker counts those people as withdrawals.
 - **Do the odds change over time?** Here they're the same every month, and each month is independent
   of the others. A block of new homes that's due on a known date can't be entered.
+- **How large a list has to be quick?** The spec gives no size, so any count up to 4,294,967,295 is
+  accepted. Far past the sizes in README.md, as with a mistyped count, the command runs silently until
+  it's stopped or memory runs out. It could refuse such lists, or give two neighboring figures when it
+  can't settle on one. A city's list with a promotion that overtakes people would need a new method.
+- **Is "Wait at 90%" clear enough?** The 90% is the chance of an offer by the end of the range. The
+  chance of one inside the range can be as low as about 80%, since up to 10% comes before it. The
+  comparison could show just the last month instead.
 
 ## Rules that must always hold
 1. Someone who joins my band after me never moves ahead of me.

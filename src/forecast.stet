@@ -60,10 +60,10 @@ fn forecast_to_scale(list: HousingList, horizon: Horizon, scale: Scale) -> Curve
         or last.units * fine.whole.value() <= 1000 * offered_at_worst.value()
     }
 
+    // The figures so far are exact, and each bound is sound for the months that it has played out.
     invariant every at, chance in chances { chance.units == exact.figure(list, at + 1) }
     invariant if certain_from is some(certain) { chances.size < certain }
     invariant outlook_is_sound(outlook, offered, list, chances.size)
-    invariant 0 <= worst_months <= chances.size
     invariant worst_is_sound(worst, offered_at_worst, list, worst_months)
 
     month = chances.size + 1

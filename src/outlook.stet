@@ -205,7 +205,6 @@ fn Outlook.let_homes(edit self, vacancies: Odds, decline: Percent) -> Weight {
 
   // The outcomes are in rising order, so each carries on from the homes that the last one let.
   var homes = 0, offered_so_far = Nat.zero()
-  proof no_homes_yet(self, decline)
   for at, outcome in vacancies.outcomes {
     invariant has_let(old self, homes, decline, self, offered_so_far.value())
     invariant every then: Plan, bet: Bet {
@@ -215,6 +214,8 @@ fn Outlook.let_homes(edit self, vacancies: Odds, decline: Percent) -> Weight {
 
     while homes < outcome.count and not @waiting.is_empty() {
       invariant 0 <= homes <= outcome.count
+
+      // The futures are those after this many homes.
       invariant has_let(old self, homes, decline, self, offered_so_far.value())
 
       spec before = self

@@ -102,8 +102,6 @@ proof fn one_may_stay(staying: Weights<Size>, scale: Scale, withdrawal: Percent)
       stays,
     )
   }
-
-  unfold bounds_stayers(staying, scale, withdrawal, 1)
 }
 
 proof fn crowds_join(

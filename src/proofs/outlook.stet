@@ -235,10 +235,6 @@ spec fn has_let(
   }
 }
 
-proof fn no_homes_yet(outlook: Outlook, decline: Percent) {
-  claim has_let(outlook, 0, decline, outlook, 0)
-}
-
 proof fn has_let_for(
   before: Outlook,
   homes: Int,

@@ -122,6 +122,15 @@ test "numbers have to be in range" {
   expect message_after("3", each("-3", "2.5", "1e30")).starts_with("lists[0].bands[0].waiting: ")
 }
 
+const example: Str = embed "../examples/two-lists.json"
+
+test "a mistyped count is refused, with its place and the limit" {
+  expect message_for(example.replace(`"waiting": 6,`, `"waiting": 6000000,`))
+    == "lists[0]: has 6,000,013 people ahead of the household, but the limit is 100,000"
+  expect message_for(example.replace(`"1": 25, "2": 5`, `"1": 25, "2000000": 5`))
+    == "lists[0].bands[0].arrivals: has a count of 2000000, but the limit is 10,000"
+}
+
 test "a promotion has to go up, and say whom it passes" {
   expect message_after(`"to": "A"`, `"to": "B"`)
     == "lists[0].promotions: each has to be to a more urgent band, and later than the one before"

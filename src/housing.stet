@@ -37,6 +37,14 @@ pub fn climbs_from(band: Rank, promotions: [Promotion]) -> Bool {
   }
 }
 
+// README.md's limits. They leave out all that's behind the household, which costs a forecast
+// nothing.
+pub spec fn HousingList.is_within_limits(self) -> Bool {
+  @bands[..@band].sum(band => band.waiting) + @position - 1 <= 100_000
+    and @vacancies.highest_entered <= 10_000
+    and every band in @bands[..@band] { band.arrivals.highest_entered <= 10_000 }
+}
+
 // The number of people ahead of the household, in groups from the front of the queue. It never
 // passes the first group. Each promotion that's still to come has a group of the people that it
 // will pass, and the next promotion's is last.

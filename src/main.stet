@@ -8,6 +8,13 @@ import ./forecast { Horizon }
 import ./input
 import ./report { Choice, Report }
 
+// No forecast starts until the whole file is known to be within the limits.
+claim before forecast.forecast(list, _) {
+  any input.parse(_) returned lists {
+    lists.has(list) and every each in lists { each.is_within_limits() }
+  }
+}
+
 // Prints the chance of a housing offer by each month, for each list in a JSON file.
 data Options {
   file: cli.FileOrDash,         // the lists, as README.md describes them, or - for standard input

@@ -9,7 +9,10 @@ pub type Count = u32
 pub data Outcome { count: Count, percent: Percent }
 
 // How many times something happens in a month. It lists each possible count once.
-pub type Odds { pub readonly outcomes: List<Outcome> }
+pub type Odds {
+  pub readonly outcomes: List<Outcome>,
+  pub readonly highest_entered: Count,  // It may have been given 0%, and so be above `most()`.
+}
   claim @outcomes.sum(outcome => outcome.percent) == 100
   // Whether an offer is certain depends on the first and the last being the real extremes.
   claim every outcome in @outcomes { outcome.percent > 0 }
@@ -41,6 +44,12 @@ pub fn Odds.new(outcomes: [Outcome]) -> Odds {
     is_permutation(result.outcomes, outcomes.filter(outcome => outcome.percent > 0))
   }
 
+  // The highest count is remembered, whatever its chance.
+  claim if succeeds {
+    outcomes.any(outcome => outcome.count == result.highest_entered)
+      and outcomes.all(outcome => outcome.count <= result.highest_entered)
+  }
+
   var seen = Set<Count>()
   for outcome in outcomes {
     if not seen.add(outcome.count) { fail BadOdds.repeated_count(outcome.count) }
@@ -49,10 +58,13 @@ pub fn Odds.new(outcomes: [Outcome]) -> Odds {
   possible = outcomes.filter(outcome => outcome.percent > 0).sorted_by(outcome => outcome.count)
   total = possible.sum(outcome => outcome.percent)
   if total != 100 { fail BadOdds.bad_total(total) }
-  Odds { outcomes: possible }
+  highest = outcomes.map(outcome => outcome.count).max() else panic("odds that add up have a count")
+  Odds { outcomes: possible, highest_entered: highest }
 }
 
-pub fn Odds.always(count: Count) -> Odds { Odds { outcomes: [Outcome { count, percent: 100 }] } }
+pub fn Odds.always(count: Count) -> Odds {
+  Odds { outcomes: [Outcome { count, percent: 100 }], highest_entered: count }
+}
 
 // Reads odds as they're entered, where {"0": 40, "2": 60} is a 60% chance of two and otherwise
 // none.

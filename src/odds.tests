@@ -5,6 +5,7 @@ test "counts may come in any order, and those at 0% are impossible" {
   expect odds.outcomes.map(outcome => outcome.count) == [1, 2, 3]
   expect odds.fewest() == 1
   expect odds.most() == 3
+  expect odds.highest_entered == 9
 }
 
 test "odds have to add up to exactly 100" {

@@ -10,10 +10,6 @@
   the caseworker counts those people as withdrawals.
 - **Do the odds change over time?** Here they're the same every month, and each month is independent
   of the others. A block of new homes that's due on a known date can't be entered.
-- **How large a list has to be quick?** The spec gives no size, so any count up to 4,294,967,295 is
-  accepted. Far past the sizes in README.md, as with a mistyped count, the command runs silently until
-  it's stopped or memory runs out. It could refuse such lists, or give two neighboring figures when it
-  can't settle on one. A city's list with a promotion that overtakes people would need a new method.
 - **Is "Wait at 90%" clear enough?** The 90% is the chance of an offer by the end of the range. The
   chance of one inside the range can be as low as about 80%, since up to 10% comes before it. The
   comparison could show just the last month instead.
@@ -26,6 +22,8 @@
 4. Every chance I'm shown is the exact chance, rounded down. I'm told 100% only if an offer is certain.
 5. A promotion never makes my chances worse.
 6. A list is called the quickest only if no other list reaches my confidence sooner.
+7. A file with a count over a limit is refused before any forecast starts. The limits change no chance
+   in a file that's within them.
 
 ## Other rules
 - The household itself never withdraws, and its first offer counts whether or not it accepts.
@@ -37,3 +35,5 @@
 - Unknown fields are refused. Two lists, or two bands of one list, can't share a name, even in
   different capitals, spacing or invisible characters.
 - Odds can't give the same count twice, even as "1" and "01".
+- Only a file's first mistake is reported, and the limits are checked last. A `waiting` or `position`
+  over 4,294,967,295 is refused as it's read, so the message gives that field and that number.

@@ -41,6 +41,53 @@ pub data Mistake { place: Text, problem: Text }
 fn mistake(place: Str, problem: Str) -> Mistake { Mistake { place, problem } }
 
 pub fn parse(source: [u8]) -> List<HousingList> {
+  // Every list that's accepted is within the limits, and they change nothing in it.
+  claim if succeeds {
+    every list in result { list.is_within_limits() }
+      and any read_lists(_) returned lists { result == lists }
+  }
+
+  // Once its lists are read, a file is refused only if one of them is over a limit.
+  claim if fails {
+    every read_lists(_) returned lists {
+      any list in lists { not list.is_within_limits() }
+    }
+  }
+
+  lists = read_lists(source)
+  for at, list in lists { check_limits(list, "lists[{at}]") }
+  lists
+}
+
+// A larger number is taken for a slip, since its forecast could hang or run out of memory.
+const max_ahead = 100_000
+const max_count = 10_000
+
+fn check_limits(list: HousingList, place: Str) {
+  claim succeeds == list.is_within_limits()
+
+  ahead = list.ahead_today().sum()
+  if ahead > max_ahead {
+    people = "{ahead.with_commas()} people ahead of the household"
+    fail mistake(place, "has {people}, but the limit is {max_ahead.with_commas()}")
+  }
+
+  for rank, band in list.bands[..list.band] {
+    check_counts(band.arrivals, "{place}.bands[{rank}].arrivals")
+  }
+
+  check_counts(list.vacancies, "{place}.vacancies")
+}
+
+fn check_counts(odds: Odds, place: Str) {
+  if odds.highest_entered > max_count { fail count_too_high("{odds.highest_entered}", place) }
+}
+
+fn count_too_high(digits: Str, place: Str) -> Mistake {
+  mistake(place, "has a count of {digits}, but the limit is {max_count.with_commas()}")
+}
+
+fn read_lists(source: [u8]) -> List<HousingList> {
   file = json.decode_strict<EnteredFile>(source) catch e {
     fail mistake(if e.path.is_empty() { "the file" } else { e.path }, "{e.reason}")
   }
@@ -77,7 +124,7 @@ fn EnteredList.checked(self, place: Str) -> HousingList {
     band,
     position: @position,
     promotions: @checked_promotions(band, "{place}.promotions"),
-    vacancies: checked_odds(@vacancies, "{place}.vacancies"),
+    vacancies: checked_odds(@vacancies, "{place}.vacancies", has_limit: true),
     withdrawal: @withdrawal_percent,
     decline: @decline_percent,
   }
@@ -92,13 +139,19 @@ fn EnteredList.checked_bands(self, household_band: Rank, place: Str) -> List<Ban
   var bands = List<Band>()
   for rank, band in @bands {
     field = "{place}[{rank}].arrivals"
+    is_above = rank < household_band
 
     // Taking forgotten odds to mean that nobody arrives would promise too short a wait.
-    if rank < household_band and band.arrivals is none {
+    if is_above and band.arrivals is none {
       fail mistake(field, `is needed for a more urgent band. For none, write {"0": 100}`)
     }
 
-    arrivals = if band.arrivals is some(odds) { checked_odds(odds, field) } else { Odds.always(0) }
+    arrivals = if band.arrivals is some(odds) {
+      checked_odds(odds, field, has_limit: is_above)
+    } else {
+      Odds.always(0)
+    }
+
     bands.push(Band { name: band.name, waiting: band.waiting, arrivals })
   }
 
@@ -119,6 +172,14 @@ fn EnteredList.checked_promotions(self, household_band: Rank, place: Str) -> Lis
   promotions
 }
 
-fn checked_odds(entered: EnteredOdds, place: Str) -> Odds {
-  Odds.parse(entered) catch e { fail mistake(place, "{e}") }
+fn checked_odds(entered: EnteredOdds, place: Str, has_limit: Bool) -> Odds {
+  Odds.parse(entered) catch e {
+    // A number that's too high for a Count never gets as far as `check_limits`.
+    if has_limit and e is :bad_count(key) and is_digits(key) { fail count_too_high(key, place) }
+    fail mistake(place, "{e}")
+  }
+}
+
+fn is_digits(text: Str) -> Bool {
+  not text.is_empty() and text.bytes.all(byte => byte.is_digit())
 }

@@ -89,7 +89,7 @@ test "any numbers reach the list as they were entered" (
     "withdrawal_percent": {rates.0}, "decline_percent": {rates.1}}
     """
 
-  expect parse(file_of(entered)) == [expected]
+  expect read_lists(file_of(entered)) == [expected]
 }
 
 test "the household has to be somewhere on the list" {
@@ -129,6 +129,32 @@ test "a mistyped count is refused, with its place and the limit" {
     == "lists[0]: has 6,000,013 people ahead of the household, but the limit is 100,000"
   expect message_for(example.replace(`"1": 25, "2": 5`, `"1": 25, "2000000": 5`))
     == "lists[0].bands[0].arrivals: has a count of 2000000, but the limit is 10,000"
+}
+
+test "up to 100,000 people may be ahead, in the higher bands and the household's own" {
+  expect message_after(`"waiting": 3`, `"waiting": 99989`) == "accepted"
+  expect message_after(`"waiting": 3`, `"waiting": 99990`)
+    == "lists[0]: has 100,001 people ahead of the household, but the limit is 100,000"
+
+  // The total doesn't wrap around, though it's too high for a Count.
+  expect message_after(`"waiting": 3`, `"waiting": 4294967295`)
+    .starts_with("lists[0]: has 4,294,967,306 people ahead")
+}
+
+test "a count may be up to 10,000, whatever its chance" {
+  (was, place) = each((`"2": 60`, "vacancies"), (`"1": 100`, "bands[0].arrivals"))
+  expect message_after(was, "{was}, \"10000\": 0") == "accepted"
+
+  count = each("10001", "4294967295", "4294967296", "100000000000000000000")
+  expect message_after(was, "{was}, \"{count}\": 0")
+    == "lists[0].{place}: has a count of {count}, but the limit is 10,000"
+}
+
+test "the limits leave out the people and the arrivals behind the household" {
+  rush = `"waiting": 4294967295, "arrivals": {"4294967295": 100}`
+  expect message_after(`"waiting": 40`, "{rush}}, \{\"name\": \"C\", {rush}") == "accepted"
+  expect message_after(`"waiting": 40`, `"waiting": 40, "arrivals": {"4294967296": 100}`)
+    == `lists[0].bands[1].arrivals: "4294967296" isn't a count, such as "0" or "2"`
 }
 
 test "a promotion has to go up, and say whom it passes" {

@@ -54,6 +54,74 @@ test "a mistake in the file exits with 1" with scenarios {
   })
 }
 
+// These return the JSON for a file, for one of its lists and for one of a list's bands.
+fn file_of(lists: List<Text>) -> Text { "\{\"lists\": [{lists.join(", ")}]}" }
+
+fn list_of(
+  name: Str,
+  bands: List<Text>,
+  own_band: Str,
+  position: Int,
+  vacancies: Str = `{"0": 50, "1": 50}`,
+) -> Text {
+  """
+    \{"name": "{name}", "bands": [{bands.join(", ")}], "band": "{own_band}", "position": {position},
+    "vacancies": {vacancies}, "withdrawal_percent": 0, "decline_percent": 0}
+    """
+}
+
+fn band(name: Str, waiting: Int, arrivals: Str = `{"0": 100}`) -> Text {
+  "\{\"name\": \"{name}\", \"waiting\": {waiting}, \"arrivals\": {arrivals}}"
+}
+
+test "a file with a number over a limit gets only its place and the limit" with scenarios {
+  north = list_of("North", [band("A", 5)], "A", 1)
+  city = list_of("City", [band("A", 60_000), band("B", 50_000)], "B", 40_002)
+  surge = band("A", 2, arrivals: `{"0": 70, "1": 25, "2000000": 5}`)
+  (lists, message) = each(
+    (
+      file_of([north, city]),
+      "lists[1]: has 100,001 people ahead of the household, but the limit is 100,000",
+    ),
+    (
+      file_of([list_of("Town", [surge, band("B", 20)], "B", 12)]),
+      "lists[0].bands[0].arrivals: has a count of 2000000, but the limit is 10,000",
+    ),
+    (
+      file_of([list_of("Town", [band("A", 5)], "A", 1, `{"0": 50, "1": 50, "10001": 0}`)]),
+      "lists[0].vacancies: has a count of 10001, but the limit is 10,000",
+    ),
+  )
+
+  with_tool(() => {
+    expect run_command("-", input: lists)
+      == CommandResult { exit_code: 1, stderr: "waitodds: {message}\n" }
+  })
+}
+
+test "a list at the limit is forecast, however many are behind the household" with scenarios {
+  own_band = band("B", 4_000_000_000, arrivals: `{"50000": 100}`)
+  city = list_of("City", [band("A", 60_000), own_band], "B", 40_001)
+  stdout = """
+    Chance of an offer by the end of each month, rounded down
+
+    Month  City
+        1  0.0%
+
+    City
+      Position 40001 in band B, with 100,000 people ahead.
+      No date can be given with 90% confidence.
+      The chance of an offer within 1 month is under 0.1%.
+
+    These chances are only as good as the odds entered. They aren't a promise.
+
+    """
+
+  with_tool(() => {
+    expect run_command("- -m 1", input: file_of([city])) == CommandResult { stdout }
+  })
+}
+
 test "a missing file or a wrong option exits with 2" with scenarios {
   with_tool(() => {
     expect run_command("x")

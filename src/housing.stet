@@ -141,6 +141,16 @@ pub fn HousingList.ahead_today(self) -> Ahead {
   ahead
 }
 
+// Returns true if the caseworker should be told that a forecast may take minutes.
+pub fn HousingList.is_large(self) -> Bool {
+  overtakes = @promotions.any(promotion => promotion.passes is not :nobody)
+  (overtakes and @ahead_today().sum() > large_above)
+    or @vacancies.highest_entered > large_above
+    or @bands[..@band].any(band => band.arrivals.highest_entered > large_above)
+}
+
+const large_above = 500
+
 // Returns how many groups are still ahead in a month. The coming month is month 1.
 pub fn HousingList.groups_in(self, month: Int) -> Size {
   claim result == @groups_ahead(month)

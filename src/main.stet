@@ -5,6 +5,7 @@ import time
 import ./curve { Confidence }
 import ./exact
 import ./forecast { Horizon }
+import ./housing { HousingList }
 import ./input
 import ./report { Choice, Report }
 
@@ -48,10 +49,32 @@ fn run(options: Options) {
       and any input.parse(_) returned lists { report.choices.map(choice => choice.list) == lists }
   }
 
+  // Only a large list gets a warning, and only once the whole file has been accepted.
+  claim before warn_of(list) {
+    list.is_large() and any input.parse(_) returned lists { lists.has(list) }
+  }
+
+  // Every one of them has had its warning before any forecast starts.
+  claim before forecast.forecast(_, _) {
+    any input.parse(_) returned lists {
+      every list in lists { not list.is_large() or warn_of(list) returned _ }
+    }
+  }
+
   lists = input.parse(io.reader_or_stdin(options.file.path()).read_all())
+  for at, list in lists {
+    invariant every done in lists[..at] { not done.is_large() or warn_of(done) returned _ }
+
+    if list.is_large() { warn_of(list) }
+  }
+
   choices = lists.map(list => Choice { list, curve: forecast.forecast(list, options.months) })
   text = Report { choices, confidence: options.confidence, start: options.start }.text()
   io.with_stdout(print => print(text))
+}
+
+fn warn_of(list: HousingList) {
+  Log.line("waitodds: {system.unquoted_line(list.name)} is a large list, so this may take minutes")
 }
 
 fn complain(exit_code: u8, message: Str) -> u8 {

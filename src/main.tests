@@ -46,6 +46,86 @@ test "with a start, the months have dates" with scenarios {
   })
 }
 
+test "the comparison gives the first month that reaches the confidence, or no date" with scenarios {
+  north = list_of("North", [band("A", 5)], "A", 1)
+  south = list_of("South", [band("A", 5)], "A", 1, `{"0": 90, "1": 10}`)
+  stdout = """
+    Chance of an offer by the end of each month, rounded down
+
+           Month  North  South
+    1 (Feb 2027)  50.0%  10.0%
+    2 (Mar 2027)  75.0%  19.0%
+    3 (Apr 2027)  87.5%  27.1%
+    4 (May 2027)  93.7%  34.3%
+
+    North
+      Position 1 in band A, with 0 people ahead.
+      Plan for a wait of 1 to 4 months, though it could be longer.
+      The chance of an offer by the end of month 4 (May 2027) is 93.7%.
+
+    South
+      Position 1 in band A, with 0 people ahead.
+      No date can be given with 90% confidence.
+      The chance of an offer within 4 months is 34.3%.
+
+    The lists compared
+
+    List   Ahead today  90% chance by       Offer within 4 months
+    North            0  month 4 (May 2027)                  93.7%
+    South            0  no date                             34.3%
+
+    Quickest to reach 90% confidence: North.
+
+    These chances are only as good as the odds entered. They aren't a promise.
+
+    """
+
+  with_tool(() => {
+    expect run_command("- -m 4 --start 2027-02", input: file_of([north, south]))
+      == CommandResult { stdout }
+  })
+}
+
+test "that column is headed by the confidence that was asked for" with scenarios {
+  east = list_of("East", [band("A", 5)], "A", 2)
+  north = list_of("North", [band("A", 5)], "A", 1)
+  stdout = """
+    Chance of an offer by the end of each month, rounded down
+
+    Month   East  North
+        1   0.0%  50.0%
+        2  25.0%  75.0%
+        3  50.0%  87.5%
+        4  68.7%  93.7%
+
+    East
+      Position 2 in band A, with 1 person ahead.
+      Plan for a wait of 2 to 3 months, though it could be longer.
+      The chance of an offer by the end of month 3 is 50%.
+      The chance of one before month 2 is under 10%.
+
+    North
+      Position 1 in band A, with 0 people ahead.
+      Plan for a wait of 1 month, though it could be longer.
+      The chance of an offer by the end of month 1 is 50%.
+
+    The lists compared
+
+    List   Ahead today  50% chance by  Offer within 4 months
+    East             1  month 3                        68.7%
+    North            0  month 1                        93.7%
+
+    Quickest to reach 50% confidence: North.
+
+    These chances are only as good as the odds entered. They aren't a promise.
+
+    """
+
+  with_tool(() => {
+    expect run_command("- -m 4 -c 50", input: file_of([east, north])) == CommandResult { stdout }
+  })
+}
+
 test "a mistake in the file exits with 1" with scenarios {
   with_tool(() => {
     expect run_command("-", input: town.replace("50", "0.5")) == CommandResult {
@@ -302,9 +382,9 @@ test "each of several lists is reported with its own chances, as README.md shows
 
     The lists compared
 
-    List       Ahead today  Wait at 90%      Offer within 36 months
-    Riverside           19  13 to 24 months                   99.8%
-    Old Town             3  no date                           64.0%
+    List       Ahead today  90% chance by        Offer within 36 months
+    Riverside           19  month 24 (Jan 2029)                   99.8%
+    Old Town             3  no date                               64.0%
 
     Quickest to reach 90% confidence: Riverside.
     In some months the chance is better on Old Town, as the first table shows.

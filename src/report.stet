@@ -152,7 +152,12 @@ fn advice(range: Range, chance: Chance) -> Text {
 
 fn Report.comparison_table(self) -> Text {
   var rows: List<List<Text>> = [
-    ["List", "Ahead today", "Wait at {percent(@confidence)}", "Offer within {months(@horizon())}"],
+    [
+      "List",
+      "Ahead today",
+      "{percent(@confidence)} chance by",
+      "Offer within {months(@horizon())}",
+    ],
   ]
 
   for choice in @choices { rows.push(@comparison_row(choice)) }
@@ -160,17 +165,21 @@ fn Report.comparison_table(self) -> Text {
 }
 
 fn Report.comparison_row(self, choice: Choice) -> List<Text> {
-  // A list's wait is its own range, or "no date" if it falls short.
+  // A list's month is the first in which it reaches the confidence, or "no date" if it falls short.
   claim result.size == 4 and result[0] == choice.list.name
   claim if @falls_short(choice.curve) { result[2] == "no date" }
-  claim if choice.curve.range(@confidence) is some(range) { result[2] == span(range) }
+  claim every at, chance in choice.curve.chances {
+    is_first = every earlier in choice.curve.chances[..at] { earlier < @confidence }
+    if chance >= @confidence and is_first { result[2] == "month {@label(at + 1)}" }
+  }
 
   // Its chance is its own, at the horizon.
   claim choice.curve.chances.last() is some(last) and result[3] == "{last}%"
 
-  wait = choice.curve.range(@confidence).map(range => span(range)) else "no date"
+  date =
+    choice.curve.month_reaching(@confidence).map(month => "month {@label(month)}") else "no date"
   ahead = choice.list.ahead_today().sum()
-  [choice.list.name, "{ahead}", wait, "{choice.curve.by_horizon()}%"]
+  [choice.list.name, "{ahead}", date, "{choice.curve.by_horizon()}%"]
 }
 
 fn Report.verdict(self) -> Text {

@@ -53,9 +53,9 @@ test "several lists are compared, with no date for one that falls short" {
   comparison = """
     The lists compared
 
-    List       Ahead today  Wait at 90%    Offer within 3 months
+    List       Ahead today  90% chance by  Offer within 3 months
     Town                14  no date                        50.0%
-    Riverside           14  2 to 3 months                  95.5%
+    Riverside           14  month 3                        95.5%
 
     Quickest to reach 90% confidence: Riverside.
     In some months the chance is better on Town, as the first table shows.
@@ -135,10 +135,17 @@ test "the whole report has a date just where one is due" (
 
   [.., _, rows, verdict, _] = paragraphs else panic("the report ends with the comparison")
   expect paragraphs.size == curves.size + 6
+  expect rows[0].contains("  {target.chance.text().without_trailing_zeros()}% chance by  ")
+  dates: List<Text> = ["Nov 2027", "Dec 2027", "Jan 2028", "Feb 2028"]
   for at, row in rows[1..] {
     expect row.starts_with(names[at]) and row.ends_with(" {curves[at][3]}%")
-    expect row.contains("no date") == (months_short[at] == 4)
-    expect counts_in(row).last() == if months_short[at] == 4 { 14 } else { months_short[at] + 1 }
+    cells = row.split_text("  ").map(cell => cell.trim()).filter(cell => not cell.is_empty())
+    expect cells.size == 4
+    expect cells[2] == match months_short[at] {
+      4 => "no date"
+      short if has_start => "month {short + 1} ({dates[short]})"
+      short => "month {short + 1}"
+    }
   }
 
   soonest = months_short.min() else panic("there's a list")

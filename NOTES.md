@@ -1,7 +1,8 @@
 # Notes
 
 ## Open questions
-None.
+- **Should the limit on arrivals be lower?** A count that's just within it can still use up a small
+  machine's memory, as README.md's example of 6 GB shows. Such a list is accepted, with the warning.
 
 ## Rules that must always hold
 1. Someone who joins my band after me never moves ahead of me.

@@ -3,7 +3,7 @@
 // forecast: it lists every way that the months could go, one person's choice at a time.
 part proofs/bets, proofs/fairness
 
-import ./housing { HousingList }
+import ./housing { Change, HousingList }
 import ./odds { Outcome, Percent }
 
 // All the ways that things could go from some point on.
@@ -39,6 +39,16 @@ pub spec fn differ_only_behind(list: HousingList, other: HousingList) -> Bool {
     and (list.vacancies, list.withdrawal, list.decline)
       == (other.vacancies, other.withdrawal, other.decline)
     and every band in 0..list.band { list.bands[band] == other.bands[band] }
+    and list.changes.size == other.changes.size
+    and every at, change in list.changes { agree_above(list.band, change, other.changes[at]) }
+}
+
+// True if two changes differ only in their names, and in the arrivals in a band or lower ones.
+pub spec fn agree_above(band: Int, change: Change, other: Change) -> Bool {
+  (change.from, change.until) == (other.from, other.until)
+    and (change.vacancies, change.withdrawal, change.decline)
+      == (other.vacancies, other.withdrawal, other.decline)
+    and every above in 0..band { change.arrivals.get(above) == other.arrivals.get(above) }
 }
 
 pub spec fn from_today(list: HousingList, last: Int) -> Future {
@@ -68,12 +78,13 @@ pub spec fn months(list: HousingList, first: Int, last: Int) -> Plan {
   decreases last + 1 - first
 
   if first > last { return :horizon }
-  before_vacancies(list, first, vacancies(list, months(list, first + 1, last)))
+  before_vacancies(list, first, vacancies(list, first, months(list, first + 1, last)))
 }
 
 pub spec fn before_vacancies(list: HousingList, month: Int, then: Plan) -> Plan {
   groups = list.groups_ahead(month)
-  :promotion(groups, withdrawals(0, groups, list.withdrawal, arrivals(list, month, 0, then)))
+  withdrawal = list.withdrawal_for(month)
+  :promotion(groups, withdrawals(0, groups, withdrawal, arrivals(list, month, 0, then)))
 }
 
 pub spec fn withdrawals(group: Int, groups: Int, withdrawal: Percent, then: Plan) -> Plan {
@@ -89,11 +100,12 @@ pub spec fn arrivals(list: HousingList, month: Int, band: Int, then: Plan) -> Pl
 
   if not list.is_above(band, month) { return then }
   group = housing.group_among(list.promotions, band, :newcomers)
-  :draw(list.bands[band].arrivals.outcomes, :arrivals(group), arrivals(list, month, band + 1, then))
+  odds = list.arrivals_for(band, month)
+  :draw(odds.outcomes, :arrivals(group), arrivals(list, month, band + 1, then))
 }
 
-pub spec fn vacancies(list: HousingList, then: Plan) -> Plan {
-  :draw(list.vacancies.outcomes, :homes(list.decline), then)
+pub spec fn vacancies(list: HousingList, month: Int, then: Plan) -> Plan {
+  :draw(list.vacancies_for(month).outcomes, :homes(list.decline_for(month)), then)
 }
 
 // Plays out a plan, with this many people ahead in each group.

@@ -1,4 +1,4 @@
-import ./housing { Band, Passes, Promotion }
+import ./housing { Band, Change, Passes, Promotion }
 import ./model
 import ./odds { Odds, Outcome, Percent }
 import ./samples { odds_of, two_bands }
@@ -318,4 +318,103 @@ test "agrees with a sample of every person's choices, for each pair of promotion
 test "a promotion never makes the chances worse on a longer list" {
   set_time_limit(120s)
   expect_promotions_to_help(twice_promoted(each(Passes.all), each(Passes.all)), 18)
+}
+
+fn freeze(from: Int, until: Int?) -> Change {
+  Change { name: "Freeze", from, until, vacancies: Odds.always(0) }
+}
+
+test "a change applies from its first month to its last, and only from month 1" {
+  list = HousingList { ..two_bands(urgent: 0, position: 1), vacancies: odds_of([50, 50]) }
+  expect forecast(HousingList { ..list, changes: [freeze(2, 3)] }, 4).chances == [50, 50, 50, 75]
+  expect forecast(HousingList { ..list, changes: [freeze(3, none)] }, 4).chances == [50, 75, 75, 75]
+  expect forecast(HousingList { ..list, changes: [freeze(-5, 1)] }, 2).chances == [0, 50]
+  expect forecast(HousingList { ..list, changes: [freeze(-5, 0)] }, 2).chances == [50, 75]
+}
+
+test "a change can make an offer certain, or stop it from being so" {
+  list = two_bands(urgent: 1, position: 2)
+  all_leave = Change { name: "Review", from: 2, until: 2, withdrawal: 100 }
+  all_decline = Change { name: "Damp", from: 2, until: 2, decline: 100 }
+  surge = Change {
+    name: "Flood",
+    from: 3,
+    arrivals: Map.of_pairs([(0, odds_of([99.9999, 0.0001]))]),
+  }
+
+  expect forecast(list, 3).chances == [0, 0, 100]
+  expect forecast(HousingList { ..list, changes: [all_leave] }, 3).chances == [0, 100, 100]
+  expect forecast(HousingList { ..list, changes: [all_decline] }, 3).chances == [0, 100, 100]
+  expect forecast(HousingList { ..list, changes: [surge] }, 3).chances == [0, 0, 99.9]
+}
+
+// A few months, which may be past or have no end.
+data Period { start: Several, more_months: Few? }
+
+fn Period.change(self) -> Change {
+  from = Int(@start) - 1
+  Change { name: "", from, until: @more_months.map(more => from + more) }
+}
+
+// These may overlap, since each replaces something else.
+data SmallChanges {
+  vacancies: (Period, (Few, Rate, Few))?,
+  withdrawal: (Period, Rate)?,
+  decline: (Period, Rate)?,
+  arrivals: [(Period, Rate)?; 3],
+  is_reversed: Bool,
+}
+
+fn SmallChanges.build(self) -> List<Change> {
+  var changes = List<Change>()
+  if @vacancies is some((period, (high, rate, low))) {
+    changes.push(Change { ..period.change(), vacancies: either(high, rate, low) })
+  }
+
+  if @withdrawal is some((period, rate)) {
+    changes.push(Change { ..period.change(), withdrawal: rate.percent })
+  }
+
+  if @decline is some((period, rate)) {
+    changes.push(Change { ..period.change(), decline: rate.percent })
+  }
+
+  for rank in 0..3 {
+    (period, rate) = @arrivals[rank] else continue
+    changes.push(Change { ..period.change(), arrivals: Map.of_pairs([(rank, either(1, rate, 0))]) })
+  }
+
+  if @is_reversed { changes.reversed() } else { changes }
+}
+
+test "agrees with the model when there are changes" (small: SmallList, changes: SmallChanges) {
+  set_time_limit(120s)
+  list = HousingList { ..small.build(), changes: changes.build() }
+  exact = model.chances(list, 4)
+  expect forecast(list, 4).chances == exact
+  expect forecast(list, 4, first_places: 6).chances == exact
+}
+
+test "agrees with floats on longer lists with changes" (long: LongList, changes: SmallChanges) {
+  set_time_limit(120s)
+  list = HousingList { ..long.build(), changes: changes.build() }
+  figures = forecast(list, 18).chances
+  for at, chance in floats.chances(list, 18) { expect floats.rounds_down_to(chance, figures[at]) }
+}
+
+test "a promotion never makes the chances worse, whatever the changes" (
+  small: SmallList,
+  changes: SmallChanges,
+) {
+  expect_promotions_to_help(HousingList { ..small.build(), changes: changes.build() }, 8)
+}
+
+test "a change alters no chance before it begins" (small: SmallList, changes: SmallChanges) {
+  list = HousingList { ..small.build(), changes: changes.build() }
+  changed = forecast(list, 5)
+  for at, change in list.changes {
+    others = list.changes[..at] + list.changes[at + 1..]
+    without = forecast(HousingList { ..list, changes: others }, 5)
+    for month in 1..change.from { expect changed.by_month(month) == without.by_month(month) }
+  }
 }

@@ -17,6 +17,18 @@ pub Passes is Json
 
 pub data Promotion { after_months: Count, to: Rank, passes: Passes }
 
+// Something that's known to be coming, such as a lettings freeze. In its months, whatever it gives
+// replaces the list's own.
+pub data Change {
+  name: Text,
+  from: Int,           // Its first month. The coming month is 1, so those under 1 are past.
+  until: Int? = none,  // Its last month, unless it's for good.
+  vacancies: Odds? = none,
+  withdrawal: Percent? = none,
+  decline: Percent? = none,
+  arrivals: Map<Rank, Odds> = Map(),
+} where from <= (until else from)
+
 pub data HousingList {
   name: Text,
   bands: List<Band>,
@@ -26,6 +38,7 @@ pub data HousingList {
   vacancies: Odds,
   withdrawal: Percent = 0,  // The chance that each person leaves in a month.
   decline: Percent = 0,     // The chance that each offer is declined.
+  changes: List<Change> = [],
 } where band < bands.size and 1 <= position <= bands[band].waiting and climbs_from(band, promotions)
 
 // Returns true if each promotion is later than the last one, and to a more urgent band.
@@ -100,6 +113,35 @@ pub spec fn HousingList.is_above(self, band: Int, month: Int) -> Bool {
   }
 }
 
+pub spec fn Change.covers(self, month: Int) -> Bool {
+  @from <= month and if @until is some(last) { month <= last } else { true }
+}
+
+pub spec fn HousingList.in_force(self, month: Int) -> [Change] {
+  @changes.filter(change => change.covers(month))
+}
+
+// A month has the odds that a change gives it, or else the list's own. A file in which two changes
+// give it the same thing is refused.
+pub spec fn HousingList.vacancies_for(self, month: Int) -> Odds {
+  @in_force(month).filter_map(change => change.vacancies).first() else @vacancies
+}
+
+pub spec fn HousingList.withdrawal_for(self, month: Int) -> Percent {
+  @in_force(month).filter_map(change => change.withdrawal).first() else @withdrawal
+}
+
+pub spec fn HousingList.decline_for(self, month: Int) -> Percent {
+  @in_force(month).filter_map(change => change.decline).first() else @decline
+}
+
+pub spec fn HousingList.arrivals_for(self, band: Int, month: Int) -> Odds {
+  require 0 <= band < @bands.size
+
+  @in_force(month).filter_map(change => change.arrivals.get(band)).first()
+    else @bands[band].arrivals
+}
+
 fn Promotion.overtakes(self, band: Rank, cohort: Cohort) -> Bool {
   match @passes {
     :nobody => false
@@ -162,6 +204,37 @@ fn HousingList.band_in(self, month: Int) -> Rank {
   @promotions.last_where(promotion => promotion.after_months < month)?.to else @band
 }
 
+fn HousingList.changes_in(self, month: Int) -> List<Change> {
+  claim identical(result, @in_force(month))
+
+  @changes.filter(change => change.from <= month <= (change.until else month))
+}
+
+pub fn HousingList.vacancies_in(self, month: Int) -> Odds {
+  claim result == @vacancies_for(month)
+
+  @changes_in(month).filter_map(change => change.vacancies).first() else @vacancies
+}
+
+pub fn HousingList.withdrawal_in(self, month: Int) -> Percent {
+  claim result == @withdrawal_for(month)
+
+  @changes_in(month).filter_map(change => change.withdrawal).first() else @withdrawal
+}
+
+pub fn HousingList.decline_in(self, month: Int) -> Percent {
+  claim result == @decline_for(month)
+
+  @changes_in(month).filter_map(change => change.decline).first() else @decline
+}
+
+fn HousingList.arrivals_in(self, band: Rank, month: Int) -> Odds {
+  claim result == @arrivals_for(band, month)
+
+  @changes_in(month).filter_map(change => change.arrivals.get(band)).first()
+    else @bands[band].arrivals
+}
+
 // The people who may join one band in a month, and the group of `Ahead` that they'd be in.
 pub data Arrivals { band: Rank, group: Size, odds: Odds }
 
@@ -180,7 +253,7 @@ pub fn HousingList.arrivals_ahead(self, month: Int) -> List<Arrivals> {
   }
 
   claim every rank, arrivals in result {
-    arrivals.band == rank and arrivals.odds == @bands[rank].arrivals
+    arrivals.band == rank and arrivals.odds == @arrivals_for(rank, month)
   }
 
   // They join the group that they belong to, which the household hasn't passed yet.
@@ -190,7 +263,7 @@ pub fn HousingList.arrivals_ahead(self, month: Int) -> List<Arrivals> {
   }
 
   List.filled_by(@band_in(month), band => {
-    Arrivals { band, group: @group_of(band, :newcomers), odds: @bands[band].arrivals }
+    Arrivals { band, group: @group_of(band, :newcomers), odds: @arrivals_in(band, month) }
   })
 }
 

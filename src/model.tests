@@ -4,6 +4,7 @@ import big { Nat }
 import ./curve { Chance }
 import ./housing { HousingList, Promotion }
 import ./odds { Percent }
+import /test/dated
 
 type Who = household | applicant | newcomer
 data Person { band: Int, who: Who }
@@ -127,7 +128,7 @@ pub fn chances(list: HousingList, horizon: Int) -> List<Chance> {
   whole = Nat.from_u64(10).pow(600)
   var worlds = Map.of_pairs([(today, whole)]), by_month = List<Chance>()
   for month in 1..=horizon {
-    worlds = play_month(worlds, list, month)
+    worlds = play_month(worlds, dated.as_in(list, month), month)
     var offered = whole
     for _, weight in worlds {
       offered = offered.checked_sub(weight) else panic("over 100%")

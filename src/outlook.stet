@@ -37,20 +37,23 @@ pub fn Outlook.still_waiting(self) -> Weight {
 // Plays out a month, and returns the chance that the first offer comes in it.
 pub fn Outlook.advance(edit self, list: HousingList, month: Int) -> Weight {
   claim every then: Plan, bet: Bet {
-    @stake(then, bet) + result.value() * bet.on_offer()
-      <= (old self).stake(exact.before_vacancies(list, month, exact.vacancies(list, then)), bet)
+    @stake(then, bet) + result.value() * bet.on_offer() <= (old self).stake(
+      exact.before_vacancies(list, month, exact.vacancies(list, month, then)),
+      bet,
+    )
   }
 
   groups = list.groups_in(month)
+  withdrawal = list.withdrawal_in(month)
   @keep_groups(groups)
   spec promoted = self
   for group in 0..groups {
     invariant every then: Plan, bet: Bet {
-      @stake(exact.withdrawals(group, groups, list.withdrawal, then), bet)
-        <= promoted.stake(exact.withdrawals(0, groups, list.withdrawal, then), bet)
+      @stake(exact.withdrawals(group, groups, withdrawal, then), bet)
+        <= promoted.stake(exact.withdrawals(0, groups, withdrawal, then), bet)
     }
 
-    @withdraw(group, list.withdrawal)
+    @withdraw(group, withdrawal)
   }
 
   spec withdrawn = self
@@ -71,7 +74,7 @@ pub fn Outlook.advance(edit self, list: HousingList, month: Int) -> Weight {
     @stake(then, bet) <= (old self).stake(exact.before_vacancies(list, month, then), bet)
   }
 
-  @let_homes(list.vacancies, list.decline)
+  @let_homes(list.vacancies_in(month), list.decline_in(month))
 }
 
 // Drops the people whom a promotion has passed.

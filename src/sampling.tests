@@ -3,6 +3,7 @@
 import random { Rng }
 import ./housing { HousingList, Promotion }
 import ./odds { Odds, Percent }
+import /test/dated
 
 // Someone who's ahead of the household. Nobody behind it ever matters.
 data Person { band: Int, is_newcomer: Bool }
@@ -28,43 +29,44 @@ fn promote(edit queue: List<Person>, promotion: Promotion) {
   }
 }
 
-// Returns how many months go by without an offer, up to the horizon.
-fn play(edit rng: Rng, list: HousingList, horizon: Size) -> Size {
+// Returns how many months go by without an offer, given the list's odds in each up to the horizon.
+fn play(edit rng: Rng, list: HousingList, months: [HousingList]) -> Size {
   var queue = List<Person>(), own_band = list.band
   for band in 0..=own_band {
     people = if band == own_band { list.position - 1 } else { list.bands[band].waiting }
     queue.grow_by(people, Person { band, is_newcomer: false })
   }
 
-  for months_gone in 0..horizon {
+  for months_gone, now in months {
     for promotion in list.promotions {
       if promotion.after_months != months_gone { continue }
       promote(edit queue, promotion)
       own_band = promotion.to
     }
 
-    queue.retain(_ => not happens(edit rng, list.withdrawal))
+    queue.retain(_ => not happens(edit rng, now.withdrawal))
     for band in 0..own_band {
       back = queue.partition_point(person => person.band <= band)
-      for _ in 0..draw(edit rng, list.bands[band].arrivals) {
+      for _ in 0..draw(edit rng, now.bands[band].arrivals) {
         queue.insert(back, Person { band, is_newcomer: true })
       }
     }
 
-    for _ in 0..draw(edit rng, list.vacancies) {
+    for _ in 0..draw(edit rng, now.vacancies) {
       var at = 0
-      while at < queue.size and happens(edit rng, list.decline) { at += 1 }
+      while at < queue.size and happens(edit rng, now.decline) { at += 1 }
       if at == queue.size { return months_gone }
       queue.remove(at)
     }
   }
 
-  horizon
+  months.size
 }
 
 // Returns the share of the runs that had an offer by each month. The same call gives the same.
 pub fn chances(list: HousingList, horizon: Size, runs: Size) -> List<F64> {
+  months = List.filled_by(horizon, at => dated.as_in(list, at + 1))
   var rng = random.new(1), waits = List<Size>()
-  for _ in 0..runs { waits.push(play(edit rng, list, horizon)) }
+  for _ in 0..runs { waits.push(play(edit rng, list, months)) }
   List.filled_by(horizon, at => F64(waits.count(wait => wait <= at)) / F64(runs))
 }

@@ -55,7 +55,8 @@ fn after_worst_month(list: HousingList, month: Int, take ahead: Ahead) -> Ahead?
     }
   }
 
-  after_worst_homes(after_worst_arrivals(list, month, ahead), list.vacancies.fewest(), list.decline)
+  ahead = after_worst_arrivals(list, month, ahead)
+  after_worst_homes(ahead, list.vacancies_in(month).fewest(), list.decline_in(month))
 }
 
 // The futures without an offer yet, when only the arrivals and vacancies are left to chance.
@@ -78,8 +79,10 @@ pub fn WorstCase.new(list: HousingList, scale: Scale) -> WorstCase {
 // Plays out a month, and returns the chance that the first offer comes in it.
 pub fn WorstCase.advance(edit self, list: HousingList, month: Int) -> Weight {
   claim every then: Plan, bet: Bet {
-    @stake(then, bet) + result.value() * bet.on_offer()
-      <= (old self).stake(exact.before_vacancies(list, month, exact.vacancies(list, then)), bet)
+    @stake(then, bet) + result.value() * bet.on_offer() <= (old self).stake(
+      exact.before_vacancies(list, month, exact.vacancies(list, month, then)),
+      bet,
+    )
   }
 
   @withdraw(list, month)
@@ -97,7 +100,7 @@ pub fn WorstCase.advance(edit self, list: HousingList, month: Int) -> Weight {
     @stake(then, bet) <= (old self).stake(exact.before_vacancies(list, month, then), bet)
   }
 
-  @draw(list.vacancies, :homes(list.decline))
+  @draw(list.vacancies_in(month), :homes(list.decline_in(month)))
 }
 
 // Plays out a month's promotion and withdrawals.
@@ -196,14 +199,15 @@ fn after_worst_withdrawals(list: HousingList, month: Int, take ahead: Ahead) -> 
   }
 
   groups = list.groups_in(month)
+  withdrawal = list.withdrawal_in(month)
   ahead.truncate(groups)
   spec promoted = ahead
-  if list.withdrawal == 100 { ahead = List.filled(ahead.size, 0) }
+  if withdrawal == 100 { ahead = List.filled(ahead.size, 0) }
   prove every then: Plan, luck: Luck, bet: Bet {
-    at_worst(promoted, exact.withdrawals(0, groups, list.withdrawal, then), luck, bet)
+    at_worst(promoted, exact.withdrawals(0, groups, withdrawal, then), luck, bet)
       == at_worst(ahead, then, luck, bet)
   } by {
-    all_withdraw_or_none(promoted, 0, groups, list.withdrawal, ahead, then, luck, bet)
+    all_withdraw_or_none(promoted, 0, groups, withdrawal, ahead, then, luck, bet)
   }
 
   ahead

@@ -3,6 +3,7 @@
 import /src/curve { Chance }
 import /src/housing { HousingList }
 import /src/odds { Odds, Percent }
+import ./dated
 
 // The chance of each number of people being ahead, with no offer yet.
 type Spread = List<F64>
@@ -74,9 +75,10 @@ pub fn chances(list: HousingList, horizon: Size) -> List<F64> {
       if promotion.after_months == months_gone { rank = promotion.to }
     }
 
-    spread = after_withdrawals(spread, fraction(list.withdrawal))
-    for band in list.bands[..rank] { spread = after_arrivals(spread, band.arrivals) }
-    spread = after_vacancies(spread, list.vacancies, fraction(list.decline))
+    now = dated.as_in(list, months_gone + 1)
+    spread = after_withdrawals(spread, fraction(now.withdrawal))
+    for band in now.bands[..rank] { spread = after_arrivals(spread, band.arrivals) }
+    spread = after_vacancies(spread, now.vacancies, fraction(now.decline))
     by_month.push(1.0 - spread.sum())
   }
 

@@ -8,7 +8,7 @@ proof fn same_months(list: HousingList, other: HousingList, first: Int, last: In
 
   if first > last { return }
   same_months(list, other, first + 1, last)
-  same_arrivals(list, other, first, 0, vacancies(list, months(list, first + 1, last)))
+  same_arrivals(list, other, first, 0, vacancies(list, first, months(list, first + 1, last)))
 }
 
 proof fn same_arrivals(list: HousingList, other: HousingList, month: Int, band: Int, then: Plan) {

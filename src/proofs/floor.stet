@@ -120,12 +120,12 @@ proof fn floor_of_months(list: HousingList, first: Int, last: Int) {
 
   later = exact.months(list, first + 1, last)
   floor_of_months(list, first + 1, last)
-  floor_of_draw(list.vacancies, :homes(list.decline), later)
-  floor_of_arrivals(list, first, 0, exact.vacancies(list, later))
+  floor_of_draw(list.vacancies_for(first), :homes(list.decline_for(first)), later)
+  floor_of_arrivals(list, first, 0, exact.vacancies(list, first, later))
   floor_of_promotion(
     list.groups_ahead(first),
-    list.withdrawal,
-    exact.arrivals(list, first, 0, exact.vacancies(list, later)),
+    list.withdrawal_for(first),
+    exact.arrivals(list, first, 0, exact.vacancies(list, first, later)),
   )
 }
 
@@ -210,7 +210,7 @@ proof fn floor_of_arrivals(list: HousingList, month: Int, band: Int, then: Plan)
   group = housing.group_among(list.promotions, band, :newcomers)
   floor_of_arrivals(list, month, band + 1, then)
   floor_of_draw(
-    list.bands[band].arrivals,
+    list.arrivals_for(band, month),
     :arrivals(group),
     exact.arrivals(list, month, band + 1, then),
   )

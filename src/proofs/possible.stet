@@ -34,13 +34,13 @@ proof fn possible_months(list: HousingList, first: Int, last: Int) {
 
   later = exact.months(list, first + 1, last)
   possible_months(list, first + 1, last)
-  possible_vacancies(list.vacancies, list.decline, later)
-  possible_arrivals(list, first, 0, exact.vacancies(list, later))
-  from_arrivals = exact.arrivals(list, first, 0, exact.vacancies(list, later))
-  possible_withdrawals(0, list.groups_ahead(first), list.withdrawal, from_arrivals)
+  possible_vacancies(list.vacancies_for(first), list.decline_for(first), later)
+  possible_arrivals(list, first, 0, exact.vacancies(list, first, later))
+  from_arrivals = exact.arrivals(list, first, 0, exact.vacancies(list, first, later))
+  possible_withdrawals(0, list.groups_ahead(first), list.withdrawal_for(first), from_arrivals)
   possible_promotion(
     list.groups_ahead(first),
-    exact.withdrawals(0, list.groups_ahead(first), list.withdrawal, from_arrivals),
+    exact.withdrawals(0, list.groups_ahead(first), list.withdrawal_for(first), from_arrivals),
   )
 }
 
@@ -103,7 +103,11 @@ proof fn possible_arrivals(list: HousingList, month: Int, band: Int, then: Plan)
   if not list.is_above(band, month) { return }
   group = housing.group_among(list.promotions, band, :newcomers)
   possible_arrivals(list, month, band + 1, then)
-  possible_newcomers(list.bands[band].arrivals, group, exact.arrivals(list, month, band + 1, then))
+  possible_newcomers(
+    list.arrivals_for(band, month),
+    group,
+    exact.arrivals(list, month, band + 1, then),
+  )
 }
 
 proof fn possible_newcomers(odds: Odds, group: Int, then: Plan) {

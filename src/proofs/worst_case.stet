@@ -113,7 +113,7 @@ spec fn with_more(ahead: [Int], group: Int, more: Int) -> [Int] {
 
 spec fn before_arrivals(list: HousingList, month: Int, then: Plan) -> Plan {
   groups = list.groups_ahead(month)
-  :promotion(groups, exact.withdrawals(0, groups, list.withdrawal, then))
+  :promotion(groups, exact.withdrawals(0, groups, list.withdrawal_for(month), then))
 }
 
 spec fn Event.counted(self) -> Counted {

@@ -4,7 +4,7 @@
 part proofs/bets, proofs/fairness
 
 import ./housing { Change, HousingList }
-import ./odds { Outcome, Percent }
+import ./odds { Odds, Outcome, Percent }
 
 // All the ways that things could go from some point on.
 pub spec type Future =
@@ -48,6 +48,7 @@ pub spec fn agree_above(band: Int, change: Change, other: Change) -> Bool {
   (change.from, change.until) == (other.from, other.until)
     and (change.vacancies, change.withdrawal, change.decline)
       == (other.vacancies, other.withdrawal, other.decline)
+    and change.extra_homes == other.extra_homes
     and every above in 0..band { change.arrivals.get(above) == other.arrivals.get(above) }
 }
 
@@ -105,7 +106,13 @@ pub spec fn arrivals(list: HousingList, month: Int, band: Int, then: Plan) -> Pl
 }
 
 pub spec fn vacancies(list: HousingList, month: Int, then: Plan) -> Plan {
-  :draw(list.vacancies_for(month).outcomes, :homes(list.decline_for(month)), then)
+  lettings(list.homes_for(month), list.decline_for(month), then)
+}
+
+// Each lot of homes is drawn by its own odds, and offered like any other.
+pub spec fn lettings(lots: [Odds], decline: Percent, then: Plan) -> Plan {
+  first = lots.first() else return then
+  :draw(first.outcomes, :homes(decline), lettings(lots[1..], decline, then))
 }
 
 // Plays out a plan, with this many people ahead in each group.

@@ -305,7 +305,10 @@ fn twice_promoted(first: Passes, second: Passes) -> HousingList {
 
 test "agrees with a sample of every person's choices, for each pair of promotions" {
   set_time_limit(120s)
-  list = twice_promoted(each(Passes.all), each(Passes.all))
+  expect_a_sample_to_agree(twice_promoted(each(Passes.all), each(Passes.all)))
+}
+
+fn expect_a_sample_to_agree(list: HousingList) {
   runs = 10_000
   figures = forecast(list, 18).chances
   for at, share in sampling.chances(list, 18, runs) {
@@ -356,12 +359,13 @@ fn Period.change(self) -> Change {
   Change { name: "", from, until: @more_months.map(more => from + more) }
 }
 
-// These may overlap, since each replaces something else.
+// These may overlap, since no two replace the same thing.
 data SmallChanges {
   vacancies: (Period, (Few, Rate, Few))?,
   withdrawal: (Period, Rate)?,
   decline: (Period, Rate)?,
   arrivals: [(Period, Rate)?; 3],
+  extra_homes: [(Period, (Few, Rate, Few))?; 2],
   is_reversed: Bool,
 }
 
@@ -382,6 +386,11 @@ fn SmallChanges.build(self) -> List<Change> {
   for rank in 0..3 {
     (period, rate) = @arrivals[rank] else continue
     changes.push(Change { ..period.change(), arrivals: Map.of_pairs([(rank, either(1, rate, 0))]) })
+  }
+
+  for extra in @extra_homes {
+    (period, (high, rate, low)) = extra else continue
+    changes.push(Change { ..period.change(), extra_homes: either(high, rate, low) })
   }
 
   if @is_reversed { changes.reversed() } else { changes }
@@ -417,4 +426,59 @@ test "a change alters no chance before it begins" (small: SmallList, changes: Sm
     without = forecast(HousingList { ..list, changes: others }, 5)
     for month in 1..change.from { expect changed.by_month(month) == without.by_month(month) }
   }
+}
+
+fn new_homes(from: Int, until: Int, odds: Odds) -> Change {
+  Change { name: "Mill Lane", from, until, extra_homes: odds }
+}
+
+test "extra homes add up, even in a freeze, and are drawn again each month" {
+  maybe_one = new_homes(1, 2, odds_of([50, 50]))
+  list = HousingList { ..two_bands(urgent: 0, position: 2), changes: [freeze(1, none), maybe_one] }
+  expect forecast(list, 3).chances == [0, 25, 25]
+  expect forecast(HousingList { ..list, changes: list.changes + [maybe_one] }, 3).chances
+    == [25, 68.7, 68.7]
+}
+
+test "extra homes make an offer certain only with the fewest of each lot" {
+  changes = [new_homes(1, 1, odds_of([0, 50, 50])), new_homes(1, 1, odds_of([0, 0, 1, 99]))]
+  expect forecast(HousingList { ..two_bands(urgent: 0, position: 4), changes }, 1).chances == [100]
+  expect forecast(HousingList { ..two_bands(urgent: 0, position: 5), changes }, 1).chances == [99.5]
+}
+
+test "a round chance that a new block decides takes no more places than usual" {
+  list = HousingList {
+    ..two_bands(urgent: 500, position: 1000),
+    withdrawal: 1.5,
+    decline: 20,
+    changes: [freeze(1, 6), new_homes(3, 4, either(1500, :tenth, 0))],
+  }
+
+  expect forecast_to_scale(list, 8, Scale(18))?.chances == [0, 0, 10, 19, 19, 19, 19, 19]
+}
+
+test "extra homes never make the chances worse" (small: SmallList, changes: SmallChanges) {
+  list = HousingList { ..small.build(), changes: changes.build() }
+  with_all = forecast(list, 6)
+  for at, change in list.changes {
+    if change.extra_homes is none { continue }
+    others = list.changes[..at] + list.changes[at + 1..]
+    without = forecast(HousingList { ..list, changes: others }, 6)
+    for month in 1..=6 { expect with_all.by_month(month) >= without.by_month(month) }
+  }
+}
+
+test "agrees with a sample when changes overlap two promotions" {
+  set_time_limit(120s)
+  surge: Map<Size, Odds> = Map.of_pairs([(0, odds_of([0, 50, 50])), (1, odds_of([0, 0, 60, 40]))])
+  changes: List<Change> = [
+    new_homes(5, 6, odds_of([10, 0, 40, 50])),
+    freeze(-2, 5),
+    Change { name: "Clearance", from: 3, arrivals: surge },
+    Change { name: "Review", from: 4, until: 10, withdrawal: 5, decline: 60 },
+    new_homes(6, 12, odds_of([70, 30])),
+  ]
+
+  passes = each(Passes.all)
+  expect_a_sample_to_agree(HousingList { ..twice_promoted(passes, passes), changes })
 }

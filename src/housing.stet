@@ -17,8 +17,8 @@ pub Passes is Json
 
 pub data Promotion { after_months: Count, to: Rank, passes: Passes }
 
-// Something that's known to be coming, such as a lettings freeze. In its months, whatever it gives
-// replaces the list's own.
+// Something that's known to be coming, such as a lettings freeze or a new block. In its months, its
+// extra homes are added to the vacancies, and whatever else it gives replaces the list's own.
 pub data Change {
   name: Text,
   from: Int,           // Its first month. The coming month is 1, so those under 1 are past.
@@ -27,6 +27,7 @@ pub data Change {
   withdrawal: Percent? = none,
   decline: Percent? = none,
   arrivals: Map<Rank, Odds> = Map(),
+  extra_homes: Odds? = none,
 } where from <= (until else from)
 
 pub data HousingList {
@@ -127,6 +128,11 @@ pub spec fn HousingList.vacancies_for(self, month: Int) -> Odds {
   @in_force(month).filter_map(change => change.vacancies).first() else @vacancies
 }
 
+// A month's homes are its vacancies, and then the extra homes of every change that's in force.
+pub spec fn HousingList.homes_for(self, month: Int) -> [Odds] {
+  [@vacancies_for(month)] + @in_force(month).filter_map(change => change.extra_homes)
+}
+
 pub spec fn HousingList.withdrawal_for(self, month: Int) -> Percent {
   @in_force(month).filter_map(change => change.withdrawal).first() else @withdrawal
 }
@@ -210,10 +216,13 @@ fn HousingList.changes_in(self, month: Int) -> List<Change> {
   @changes.filter(change => change.from <= month <= (change.until else month))
 }
 
-pub fn HousingList.vacancies_in(self, month: Int) -> Odds {
-  claim result == @vacancies_for(month)
+// Returns the odds of each lot of homes in a month. Each is drawn independently.
+pub fn HousingList.homes_in(self, month: Int) -> List<Odds> {
+  claim result == @homes_for(month)
 
-  @changes_in(month).filter_map(change => change.vacancies).first() else @vacancies
+  changes = @changes_in(month)
+  vacancies = changes.filter_map(change => change.vacancies).first() else @vacancies
+  [vacancies] + changes.filter_map(change => change.extra_homes)
 }
 
 pub fn HousingList.withdrawal_in(self, month: Int) -> Percent {

@@ -104,9 +104,12 @@ fn play_month(take worlds: Worlds, list: HousingList, month: Int) -> Worlds {
     }))
   }
 
-  worlds = branch(worlds, world => list.vacancies.outcomes.map(outcome => {
-    (World { ..world, homes: outcome.count }, outcome.percent)
-  }))
+  // The month's homes are all added up before any is offered.
+  for odds in [list.vacancies] + dated.extra_homes(list, month) {
+    worlds = branch(worlds, world => odds.outcomes.map(outcome => {
+      (World { ..world, homes: world.homes + outcome.count }, outcome.percent)
+    }))
+  }
 
   while worlds.any((world, _) => world.homes > 0) {
     worlds = let_a_home(worlds, list.decline)

@@ -74,7 +74,7 @@ pub fn Outlook.advance(edit self, list: HousingList, month: Int) -> Weight {
     @stake(then, bet) <= (old self).stake(exact.before_vacancies(list, month, then), bet)
   }
 
-  @let_homes(list.vacancies_in(month), list.decline_in(month))
+  @let_lots(list.homes_in(month), list.decline_in(month))
 }
 
 // Drops the people whom a promotion has passed.
@@ -196,6 +196,18 @@ fn Outlook.add_arrivals(self, edit next: Tally<Ahead>, chance: Weight, group: Si
 }
 
 // Lets the month's homes, and returns the chance that the household is offered one.
+fn Outlook.let_lots(edit self, lots: [Odds], decline: Percent) -> Weight {
+  claim every then: Plan, bet: Bet {
+    @stake(then, bet) + result.value() * bet.on_offer()
+      <= (old self).stake(exact.lettings(lots, decline, then), bet)
+  }
+
+  var offered = Nat.zero()
+  for lot in lots { offered = offered.add(@let_homes(lot, decline)) }
+  offered
+}
+
+// Does the same for one lot of homes.
 fn Outlook.let_homes(edit self, vacancies: Odds, decline: Percent) -> Weight {
   claim every then: Plan, bet: Bet {
     @stake(then, bet) + result.value() * bet.on_offer()

@@ -52,7 +52,9 @@ fn play(edit rng: Rng, list: HousingList, months: [HousingList]) -> Size {
       }
     }
 
-    for _ in 0..draw(edit rng, now.vacancies) {
+    var homes = draw(edit rng, now.vacancies)
+    for extra in dated.extra_homes(list, months_gone + 1) { homes += draw(edit rng, extra) }
+    for _ in 0..homes {
       var at = 0
       while at < queue.size and happens(edit rng, now.decline) { at += 1 }
       if at == queue.size { return months_gone }

@@ -56,7 +56,7 @@ fn after_worst_month(list: HousingList, month: Int, take ahead: Ahead) -> Ahead?
   }
 
   ahead = after_worst_arrivals(list, month, ahead)
-  after_worst_homes(ahead, list.vacancies_in(month).fewest(), list.decline_in(month))
+  after_worst_lots(ahead, list.homes_in(month), list.decline_in(month))
 }
 
 // The futures without an offer yet, when only the arrivals and vacancies are left to chance.
@@ -100,7 +100,19 @@ pub fn WorstCase.advance(edit self, list: HousingList, month: Int) -> Weight {
     @stake(then, bet) <= (old self).stake(exact.before_vacancies(list, month, then), bet)
   }
 
-  @draw(list.vacancies_in(month), :homes(list.decline_in(month)))
+  @let_lots(list.homes_in(month), list.decline_in(month))
+}
+
+// Lets the month's homes, and returns the chance that the household is offered one.
+fn WorstCase.let_lots(edit self, lots: [Odds], decline: Percent) -> Weight {
+  claim every then: Plan, bet: Bet {
+    @stake(then, bet) + result.value() * bet.on_offer()
+      <= (old self).stake(exact.lettings(lots, decline, then), bet)
+  }
+
+  var offered = Nat.zero()
+  for lot in lots { offered = offered.add(@draw(lot, :homes(decline))) }
+  offered
 }
 
 // Plays out a month's promotion and withdrawals.
@@ -230,6 +242,17 @@ fn after_worst_arrivals(list: HousingList, month: Int, take ahead: Ahead) -> Ahe
     ahead[arrivals.group] += arrivals.odds.most()
   }
 
+  ahead
+}
+
+// Returns who is ahead after the fewest homes of each lot, or none if there's been an offer.
+fn after_worst_lots(take ahead: Ahead, lots: [Odds], decline: Percent) -> Ahead? {
+  claim every then: Plan, bet: Bet {
+    at_worst(ahead, exact.lettings(lots, decline, then), :worst, bet)
+      == if result is some(after) { at_worst(after, then, :worst, bet) } else { bet.on_offer() }
+  }
+
+  for lot in lots { ahead = try after_worst_homes(ahead, lot.fewest(), decline) }
   ahead
 }
 

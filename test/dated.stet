@@ -1,5 +1,6 @@
 // How the tests' own forecasts follow a list's changes. It shares no rules with the program.
 import /src/housing { Change, HousingList }
+import /src/odds { Odds }
 
 fn applies(change: Change, month: Int) -> Bool {
   if month < change.from { return false }
@@ -19,4 +20,13 @@ pub fn as_in(list: HousingList, month: Int) -> HousingList {
   }
 
   now
+}
+
+pub fn extra_homes(list: HousingList, month: Int) -> List<Odds> {
+  var extras = List<Odds>()
+  for change in list.changes {
+    if applies(change, month) and change.extra_homes is some(odds) { extras.push(odds) }
+  }
+
+  extras
 }

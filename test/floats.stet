@@ -79,6 +79,10 @@ pub fn chances(list: HousingList, horizon: Size) -> List<F64> {
     spread = after_withdrawals(spread, fraction(now.withdrawal))
     for band in now.bands[..rank] { spread = after_arrivals(spread, band.arrivals) }
     spread = after_vacancies(spread, now.vacancies, fraction(now.decline))
+    for extra in dated.extra_homes(list, months_gone + 1) {
+      spread = after_vacancies(spread, extra, fraction(now.decline))
+    }
+
     by_month.push(1.0 - spread.sum())
   }
 

@@ -1,8 +1,9 @@
 // Reads the caseworker's JSON file. It has no place for a person's details, and an unknown field is
 // refused, so neither those nor a misspelled field can slip through.
 import json { Json }
+import time
 import unicode
-import ./housing { Band, HousingList, Promotion, Rank }
+import ./housing { Band, Change, HousingList, Promotion, Rank }
 import ./odds { Count, Odds, Percent }
 
 type Name = Text where is_name(it), "can't be blank or have control characters"
@@ -30,31 +31,47 @@ data EnteredList is Json {
   withdrawal_percent: Percent,
   decline_percent: Percent,
   promotions: List<EnteredPromotion> = [],
+  changes: List<EnteredChange> = [],
 }
 
 data EnteredBand is Json { name: Name, waiting: Count, arrivals: EnteredOdds? }
 data EnteredPromotion is Json { after_months: Count, to: Name, passes: housing.Passes }
+
+data EnteredChange is Json {
+  name: Name,
+  from: EnteredMonth,
+  until: EnteredMonth?,
+  vacancies: EnteredOdds?,
+  withdrawal_percent: Percent?,
+  decline_percent: Percent?,
+  arrivals: Map<Text, EnteredOdds>?,
+  extra_homes: EnteredOdds?,
+}
+
+type EnteredMonth = number(Int) | date(Text)
+EnteredMonth is Json { tag = :untagged }
 
 // `place` is usually a path, such as lists[0].position.
 pub data Mistake { place: Text, problem: Text }
 
 fn mistake(place: Str, problem: Str) -> Mistake { Mistake { place, problem } }
 
-pub fn parse(source: [u8]) -> List<HousingList> {
+// `start` is the date of month 1, which is needed only if a change has a date.
+pub fn parse(source: [u8], start: time.YearMonth? = none) -> List<HousingList> {
   // Every list that's accepted is within the limits, and they change nothing in it.
   claim if succeeds {
     every list in result { list.is_within_limits() }
-      and any read_lists(_) returned lists { result == lists }
+      and any read_lists(_, _) returned lists { result == lists }
   }
 
   // Once its lists are read, a file is refused only if one of them is over a limit.
   claim if fails {
-    every read_lists(_) returned lists {
+    every read_lists(_, _) returned lists {
       any list in lists { not list.is_within_limits() }
     }
   }
 
-  lists = read_lists(source)
+  lists = read_lists(source, start)
   for at, list in lists { check_limits(list, "lists[{at}]") }
   lists
 }
@@ -87,30 +104,30 @@ fn count_too_high(digits: Str, place: Str) -> Mistake {
   mistake(place, "has a count of {digits}, but the limit is {max_count.with_commas()}")
 }
 
-fn read_lists(source: [u8]) -> List<HousingList> {
+fn read_lists(source: [u8], start: time.YearMonth? = none) -> List<HousingList> {
   file = json.decode_strict<EnteredFile>(source) catch e {
     fail mistake(if e.path.is_empty() { "the file" } else { e.path }, "{e.reason}")
   }
 
   if file.lists.is_empty() { fail mistake("lists", "needs at least one list") }
-  check_distinct(file.lists.map(list => list.name), "lists")
+  check_distinct(file.lists.map(list => list.name), _ => "lists")
 
   var lists = List<HousingList>()
-  for at, list in file.lists { lists.push(list.checked("lists[{at}]")) }
+  for at, list in file.lists { lists.push(list.checked(start, "lists[{at}]")) }
   lists
 }
 
-fn check_distinct(names: [Name], place: Str) {
+fn check_distinct(names: [Name], place_of: fn(Int) -> Text) {
   var seen = Set<Text>()
-  for name in names {
+  for at, name in names {
     key = unicode.name_key(as_seen(name))
-    if seen.has(key) { fail mistake(place, "two are named \"{name}\"") }
+    if seen.has(key) { fail mistake(place_of(at), "two are named \"{name}\"") }
     seen.add(key)
   }
 }
 
-fn EnteredList.checked(self, place: Str) -> HousingList {
-  check_distinct(@bands.map(band => band.name), "{place}.bands")
+fn EnteredList.checked(self, start: time.YearMonth?, place: Str) -> HousingList {
+  check_distinct(@bands.map(band => band.name), _ => "{place}.bands")
   band = @rank_of(@band, "{place}.band")
   bands = @checked_bands(band, "{place}.bands")
   if not 1 <= @position <= bands[band].waiting {
@@ -127,6 +144,7 @@ fn EnteredList.checked(self, place: Str) -> HousingList {
     vacancies: checked_odds(@vacancies, "{place}.vacancies", has_limit: true),
     withdrawal: @withdrawal_percent,
     decline: @decline_percent,
+    changes: @checked_changes(band, start, "{place}.changes"),
   }
 }
 
@@ -170,6 +188,99 @@ fn EnteredList.checked_promotions(self, household_band: Rank, place: Str) -> Lis
   }
 
   promotions
+}
+
+fn EnteredList.checked_changes(
+  self,
+  household_band: Rank,
+  start: time.YearMonth?,
+  place: Str,
+) -> List<Change> {
+  check_distinct(@changes.map(change => change.name), at => "{place}[{at}].name")
+  var changes = List<Change>()
+  for at, entered in @changes {
+    changes.push(@checked_change(entered, household_band, start, "{place}[{at}]"))
+  }
+
+  changes
+}
+
+fn EnteredList.checked_change(
+  self,
+  entered: EnteredChange,
+  household_band: Rank,
+  start: time.YearMonth?,
+  place: Str,
+) -> Change {
+  from = entered.from.checked(start, "{place}.from")
+  until = entered.until.map(month => month.checked(start, "{place}.until"))
+  if until is some(last) and last < from { fail mistake("{place}.until", "can't be before from") }
+
+  if entered.changes_nothing() {
+    fields = "vacancies, withdrawal_percent, decline_percent, arrivals or extra_homes"
+    fail mistake(place, "has nothing to change. It needs {fields}")
+  }
+
+  // Taking a forgotten end to mean for good would promise a new block every month.
+  if entered.extra_homes is not none and until is none {
+    fail mistake("{place}.until", "is needed for extra_homes. For one month, it's the same as from")
+  }
+
+  Change {
+    name: entered.name,
+    from,
+    until,
+    vacancies: checked_homes(entered.vacancies, "{place}.vacancies"),
+    withdrawal: entered.withdrawal_percent,
+    decline: entered.decline_percent,
+    arrivals: @checked_arrivals(entered.arrivals, household_band, "{place}.arrivals"),
+    extra_homes: checked_homes(entered.extra_homes, "{place}.extra_homes"),
+  }
+}
+
+fn EnteredChange.changes_nothing(self) -> Bool {
+  @vacancies is none
+    and @withdrawal_percent is none
+    and @decline_percent is none
+    and @arrivals is none
+    and @extra_homes is none
+}
+
+// Returns the month's number, which is under 1 for a date that's past.
+fn EnteredMonth.checked(self, start: time.YearMonth?, place: Str) -> Int {
+  match self {
+    :number(month) if month < 1 => fail mistake(place, "can't be {month}: the coming month is 1")
+    :number(month) => month
+    :date(text) => {
+      date = time.YearMonth.parse(text)
+        else fail mistake(place, "\"{text}\" isn't a date, such as \"2027-11\"")
+      first =
+        start else fail mistake(place, "is a date, so --start is needed to say which is month 1")
+      first.months_until(date) + 1
+    }
+  }
+}
+
+fn EnteredList.checked_arrivals(
+  self,
+  entered: Map<Text, EnteredOdds>?,
+  household_band: Rank,
+  place: Str,
+) -> Map<Rank, Odds> {
+  by_name = entered else return Map()
+  if by_name.is_empty() { fail mistake(place, "needs at least one band") }
+
+  var by_rank = Map<Rank, Odds>()
+  for name, odds in by_name {
+    rank = @rank_of(name, place)
+    by_rank[rank] = checked_odds(odds, "{place}.{name}", has_limit: rank < household_band)
+  }
+
+  by_rank
+}
+
+fn checked_homes(entered: EnteredOdds?, place: Str) -> Odds? {
+  checked_odds(try entered, place, has_limit: true)
 }
 
 fn checked_odds(entered: EnteredOdds, place: Str, has_limit: Bool) -> Odds {

@@ -227,3 +227,122 @@ test "a damaged file is read or refused, without a panic" (at: u16, byte: u8?) {
   if byte is some(other) { source[index] = other } else { source.truncate(index) }
   _ = parse(source) catch _ {}
 }
+
+const february = time.YearMonth { year: 2027, month: 2 }
+
+// Returns a file in which the household is in B, between the bands A and C.
+fn with_changes(changes: Str) -> Text {
+  three_bands = town.replace(`"waiting": 40}`, `"waiting": 40}, {"name": "C", "waiting": 7}`)
+  file_of(three_bands.replace(`"promotions"`, "\"changes\": [{changes}], \"promotions\""))
+}
+
+fn message_for_changes(changes: Str) -> Text {
+  _ = parse(with_changes(changes), february) catch e { return "{e.place}: {e.problem}" }
+  "accepted"
+}
+
+fn change(name: Str, fields: Str) -> Text { "\{\"name\": \"{name}\", {fields}}" }
+
+fn freeze(months: Str, name: Str = "Freeze") -> Text {
+  change(name, months + `, "vacancies": {"0": 100}`)
+}
+
+test "every field of a change reaches the list, in the file's order" {
+  changes = `
+    {"name": "Handover", "from": 9, "until": "2027-11", "vacancies": {"3": 100},
+    "withdrawal_percent": 2.5, "decline_percent": 0, "extra_homes": {"0": 40, "2": 60}},
+    {"name": "Clearance", "from": 3, "arrivals": {"C": {"5": 100}, "A": {"2": 100}}}
+    `
+
+  expect parse(with_changes(changes), february)[0].changes == [
+    Change {
+      name: "Handover",
+      from: 9,
+      until: 10,
+      vacancies: Odds.always(3),
+      withdrawal: 2.5,
+      decline: 0,
+      extra_homes: samples.odds_of([40, 0, 60]),
+    },
+    Change {
+      name: "Clearance",
+      from: 3,
+      arrivals: Map.of_pairs([(0, Odds.always(2)), (2, Odds.always(5))]),
+    },
+  ]
+}
+
+test "a date is counted from the start, and may be past or far off" {
+  (entered, month) = each(
+    (`"2027-02"`, 1),
+    (`"2028-01"`, 12),
+    (`"2027-01"`, 0),
+    (`"2026-02"`, -11),
+    (`"9999-12"`, 95_675),
+    ("9223372036854775807", Int.max_value()),
+  )
+
+  read = parse(with_changes(freeze("\"from\": {entered}, \"until\": {entered}")), february)
+  expect read[0].changes.map(each => (each.from, each.until)) == [(month, month)]
+}
+
+test "a change's months have to be real, and in order" {
+  (months, message) = each(
+    (`"from": 0`, "from: can't be 0: the coming month is 1"),
+    (`"from": "2026-01", "until": -1`, "until: can't be -1: the coming month is 1"),
+    (`"from": "2027-13"`, `from: "2027-13" isn't a date, such as "2027-11"`),
+    (`"from": 1, "until": "6"`, `until: "6" isn't a date, such as "2027-11"`),
+    (`"from": 71, "until": 70`, "until: can't be before from"),
+    (`"from": 1, "until": "2027-01"`, "until: can't be before from"),
+    (`"from": "2026-05", "until": "2026-04"`, "until: can't be before from"),
+    (`"until": 6`, "from: is needed"),
+  )
+
+  expect message_for_changes(freeze(months)) == "lists[0].changes[0].{message}"
+}
+
+test "nothing else is a month" {
+  month = each("1.5", "null", "true", "[1]", "1e30", `""`, `"2027-1"`, `"2027-11-01"`, `"2027-00"`)
+  expect message_for_changes(freeze("\"from\": {month}")).starts_with("lists[0].changes[0].from: ")
+}
+
+test "a date needs a start" {
+  expect message_for(with_changes(freeze(`"from": 1, "until": "2027-06"`)))
+    == "lists[0].changes[0].until: is a date, so --start is needed to say which is month 1"
+  expect message_for(with_changes(freeze(`"from": 1, "until": 6`))) == "accepted"
+}
+
+test "a change's mistakes count even if it's over, or far off" {
+  months = each(`"from": "2020-01", "until": "2020-02"`, `"from": 99999, "until": 99999`)
+  (fields, message) = each(
+    (`"vacancies": null`, ": has nothing to change. It needs vacancies, "),
+    (`"homes": {"1": 100}`, ".homes: "),
+    (`"vacancies": {}`, ".vacancies: the percentages add up to 0, not 100"),
+    (`"extra_homes": {"1": 50, "01": 50}`, ".extra_homes: the count 1 appears twice"),
+    (`"withdrawal_percent": 101`, ".withdrawal_percent: "),
+    (`"decline_percent": -1`, ".decline_percent: "),
+    (`"decline_percent": 1, "arrivals": {}`, ".arrivals: needs at least one band"),
+    (`"arrivals": {"D": {"1": 100}}`, `.arrivals: no band is named "D"`),
+    (`"arrivals": {"C": {"1": 99}}`, ".arrivals.C: the percentages add up to 99, not 100"),
+    (`"arrivals": {"A": {"1": 100}, "A": {"2": 100}}`, ".arrivals"),
+  )
+
+  expect message_for_changes(
+    "{freeze(`"from": 1, "until": 1`)}, {change("Slip", "{months}, {fields}")}"
+  ).starts_with("lists[0].changes[1]{message}")
+}
+
+test "extra homes need an end" {
+  until = each("", `"until": null, `)
+  expect message_for_changes(change("Mill Lane", until + `"from": 2, "extra_homes": {"12": 100}`))
+    == "lists[0].changes[0].until: is needed for extra_homes. For one month, it's the same as from"
+}
+
+test "changes' names follow the rules for bands' names" {
+  expect message_for_changes(freeze(`"from": 1`, each(" ", `\u200b`, `a\nb`)))
+    == "lists[0].changes[0].name: can't be blank or have control characters"
+
+  first = freeze(`"from": 1, "until": 1`, `roof\u200b  WORKS`)
+  expect message_for_changes("{first}, {freeze(`"from": 2`, "Roof works")}")
+    == `lists[0].changes[1].name: two are named "Roof works"`
+}

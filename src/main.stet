@@ -11,7 +11,7 @@ import ./report { Choice, Report }
 
 // No forecast starts until the whole file is known to be within the limits.
 claim before forecast.forecast(list, _) {
-  any input.parse(_) returned lists {
+  any input.parse(_, _) returned lists {
     lists.has(list) and every each in lists { each.is_within_limits() }
   }
 }
@@ -46,22 +46,27 @@ fn run(options: Options) {
           chance.units == exact.figure(choice.list, at + 1)
         }
       }
-      and any input.parse(_) returned lists { report.choices.map(choice => choice.list) == lists }
+      and any input.parse(_, _) returned lists {
+        report.choices.map(choice => choice.list) == lists
+      }
   }
+
+  // The file's dates are counted from the same month as the report's.
+  claim before input.parse(_, start) { start == options.start }
 
   // Only a large list gets a warning, and only once the whole file has been accepted.
   claim before warn_of(list) {
-    list.is_large() and any input.parse(_) returned lists { lists.has(list) }
+    list.is_large() and any input.parse(_, _) returned lists { lists.has(list) }
   }
 
   // Every one of them has had its warning before any forecast starts.
   claim before forecast.forecast(_, _) {
-    any input.parse(_) returned lists {
+    any input.parse(_, _) returned lists {
       every list in lists { not list.is_large() or warn_of(list) returned _ }
     }
   }
 
-  lists = input.parse(io.reader_or_stdin(options.file.path()).read_all())
+  lists = input.parse(io.reader_or_stdin(options.file.path()).read_all(), options.start)
   for at, list in lists {
     invariant every done in lists[..at] { not done.is_large() or warn_of(done) returned _ }
 

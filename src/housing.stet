@@ -118,6 +118,23 @@ pub spec fn Change.covers(self, month: Int) -> Bool {
   @from <= month and if @until is some(last) { month <= last } else { true }
 }
 
+// True if two changes replace the same thing in some month, even one that's past.
+pub spec fn Change.clashes_with(self, other: Change) -> Bool {
+  opaque
+
+  (any month: Int { @covers(month) and other.covers(month) })
+    and ((@vacancies is not none and other.vacancies is not none)
+      or (@withdrawal is not none and other.withdrawal is not none)
+      or (@decline is not none and other.decline is not none)
+      or any band, _ in @arrivals { other.arrivals.has(band) })
+}
+
+pub spec fn has_clash(changes: [Change]) -> Bool {
+  any later in 0..changes.size {
+    any earlier in 0..later { changes[later].clashes_with(changes[earlier]) }
+  }
+}
+
 pub spec fn HousingList.in_force(self, month: Int) -> [Change] {
   @changes.filter(change => change.covers(month))
 }
@@ -210,10 +227,31 @@ fn HousingList.band_in(self, month: Int) -> Rank {
   @promotions.last_where(promotion => promotion.after_months < month)?.to else @band
 }
 
+fn Change.applies_in(self, month: Int) -> Bool { @from <= month <= (@until else month) }
+
+// The things that a change can replace.
+pub type Replaced = vacancies | withdrawal | decline | arrivals(Rank)
+
+// Returns something that both changes replace in the same month, if there's anything.
+pub fn Change.clash(self, other: Change) -> Replaced? {
+  claim (result is not none) == @clashes_with(other)
+
+  both_begun = max(@from, other.from)
+  if not (@applies_in(both_begun) and other.applies_in(both_begun)) { return none }
+  if @vacancies is not none and other.vacancies is not none { return :vacancies }
+  if @withdrawal is not none and other.withdrawal is not none { return :withdrawal }
+  if @decline is not none and other.decline is not none { return :decline }
+  for band, _ in @arrivals {
+    if other.arrivals.has(band) { return :arrivals(band) }
+  }
+
+  none
+}
+
 fn HousingList.changes_in(self, month: Int) -> List<Change> {
   claim identical(result, @in_force(month))
 
-  @changes.filter(change => change.from <= month <= (change.until else month))
+  @changes.filter(change => change.applies_in(month))
 }
 
 // Returns the odds of each lot of homes in a month. Each is drawn independently.

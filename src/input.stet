@@ -64,6 +64,11 @@ pub fn parse(source: [u8], start: time.YearMonth? = none) -> List<HousingList> {
       and any read_lists(_, _) returned lists { result == lists }
   }
 
+  // Nothing in it is replaced twice in one month.
+  claim if succeeds {
+    every list in result { not housing.has_clash(list.changes) }
+  }
+
   // Once its lists are read, a file is refused only if one of them is over a limit.
   claim if fails {
     every read_lists(_, _) returned lists {
@@ -202,7 +207,27 @@ fn EnteredList.checked_changes(
     changes.push(@checked_change(entered, household_band, start, "{place}[{at}]"))
   }
 
+  @check_no_clash(changes, place)
   changes
+}
+
+fn EnteredList.check_no_clash(self, changes: [Change], place: Str) {
+  claim fails == housing.has_clash(changes)
+
+  for at, later in changes {
+    for earlier in changes[..at] {
+      replaced = match later.clash(earlier) {
+        none => continue
+        some(:vacancies) => "vacancies"
+        some(:withdrawal) => "withdrawal_percent"
+        some(:decline) => "decline_percent"
+        some(:arrivals(band)) => "band {@bands[band].name}'s arrivals"
+      }
+
+      both = "\"{earlier.name}\" and \"{later.name}\""
+      fail mistake("{place}[{at}]", "{both} both replace {replaced} in the same month")
+    }
+  }
 }
 
 fn EnteredList.checked_change(

@@ -346,3 +346,59 @@ test "changes' names follow the rules for bands' names" {
   expect message_for_changes("{first}, {freeze(`"from": 2`, "Roof works")}")
     == `lists[0].changes[1].name: two are named "Roof works"`
 }
+
+table Thing  | fields: Str                     | in_words: Str {
+  vacancies  | `"vacancies": {"0": 100}`       | "vacancies"
+  withdrawal | `"withdrawal_percent": 0`       | "withdrawal_percent"
+  decline    | `"decline_percent": 0`          | "decline_percent"
+  above      | `"arrivals": {"A": {"0": 100}}` | "band A's arrivals"
+  below      | `"arrivals": {"C": {"0": 100}}` | "band C's arrivals"
+  extra      | `"extra_homes": {"1": 100}`     | ""
+}
+
+test "two changes can share a month unless they replace the same thing" {
+  first = each(Thing.all)
+  second = each(Thing.all)
+  one = change("One", "\"from\": 1, \"until\": 3, {first.fields}")
+  two = change("Two", "\"from\": 3, \"until\": 4, {second.fields}")
+  expect message_for_changes("{one}, {two}")
+    == if first == second and first is not :extra {
+      `lists[0].changes[1]: "One" and "Two" both replace ` + "{first.in_words} in the same month"
+    } else {
+      "accepted"
+    }
+}
+
+// Returns the JSON for some months of 2026, which are all past.
+fn in_2026(from: Int, until: Int?) -> Text {
+  "\"from\": \"2026-0{from}\"" + (until.map(last => ", \"until\": \"2026-0{last}\"") else "")
+}
+
+test "changes clash just when their months meet, in either order and even in the past" {
+  spans: List<(Int, Int?)> = [(1, 1), (1, 2), (1, 4), (2, 3), (3, 3), (4, 4), (1, none), (4, none)]
+  (a, a_until) = each(spans)
+  (b, b_until) = each(spans)
+  do_meet = any month in 1..=4 {
+    a <= month <= (a_until else 9) and b <= month <= (b_until else 9)
+  }
+
+  changes = [
+    freeze(in_2026(a, a_until), "One"),
+    change("Between", `"from": 1, "decline_percent": 5`),
+    freeze(in_2026(b, b_until), "Two"),
+  ]
+
+  expect message_for_changes(changes.join(", "))
+    == if do_meet {
+      `lists[0].changes[2]: "One" and "Two" both replace vacancies in the same month`
+    } else {
+      "accepted"
+    }
+}
+
+test "one band in common is a clash, among others that aren't" {
+  one = change("One", `"from": 1, "arrivals": {"A": {"1": 100}, "B": {"1": 100}}`)
+  two = change("Two", `"from": "2099-01", "arrivals": {"C": {"1": 100}, "B": {"1": 100}}`)
+  expect message_for_changes("{one}, {two}")
+    == `lists[0].changes[1]: "One" and "Two" both replace band B's arrivals in the same month`
+}

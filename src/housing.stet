@@ -57,6 +57,14 @@ pub spec fn HousingList.is_within_limits(self) -> Bool {
   @bands[..@band].sum(band => band.waiting) + @position - 1 <= 100_000
     and @vacancies.highest_entered <= 10_000
     and every band in @bands[..@band] { band.arrivals.highest_entered <= 10_000 }
+    and every change in @changes { change.is_within_limits(@band) }
+}
+
+// They cover a change whatever its months, and each of its sets of odds alone.
+pub spec fn Change.is_within_limits(self, household_band: Int) -> Bool {
+  (@vacancies?.highest_entered else 0) <= 10_000
+    and (@extra_homes?.highest_entered else 0) <= 10_000
+    and every band, odds in @arrivals { band >= household_band or odds.highest_entered <= 10_000 }
 }
 
 // The number of people ahead of the household, in groups from the front of the queue. It never
@@ -212,6 +220,13 @@ pub fn HousingList.is_large(self) -> Bool {
   (overtakes and @ahead_today().sum() > large_above)
     or @vacancies.highest_entered > large_above
     or @bands[..@band].any(band => band.arrivals.highest_entered > large_above)
+    or @changes.any(change => change.is_large(@band))
+}
+
+fn Change.is_large(self, household_band: Rank) -> Bool {
+  (@vacancies is some(odds) and odds.highest_entered > large_above)
+    or (@extra_homes is some(odds) and odds.highest_entered > large_above)
+    or @arrivals.any((band, odds) => band < household_band and odds.highest_entered > large_above)
 }
 
 const large_above = 500

@@ -99,6 +99,19 @@ fn check_limits(list: HousingList, place: Str) {
   }
 
   check_counts(list.vacancies, "{place}.vacancies")
+  for at, change in list.changes { check_change_limits(change, list, "{place}.changes[{at}]") }
+}
+
+fn check_change_limits(change: Change, list: HousingList, place: Str) {
+  claim succeeds == change.is_within_limits(list.band)
+
+  if change.vacancies is some(odds) { check_counts(odds, "{place}.vacancies") }
+  if change.extra_homes is some(odds) { check_counts(odds, "{place}.extra_homes") }
+  for rank, odds in change.arrivals {
+    if rank < list.band {
+      check_counts(odds, "{place}.arrivals.{list.bands[rank].name}")
+    }
+  }
 }
 
 fn check_counts(odds: Odds, place: Str) {

@@ -402,3 +402,43 @@ test "one band in common is a clash, among others that aren't" {
   expect message_for_changes("{one}, {two}")
     == `lists[0].changes[1]: "One" and "Two" both replace band B's arrivals in the same month`
 }
+
+// Returns a change with one set of odds, at a place such as vacancies or arrivals.A.
+fn change_at(place: Str, months: Str, odds: Str) -> Text {
+  (field, band) = place.cut('.')
+  value = band.map(name => "\{\"{name}\": {odds}}") else odds
+  change("Big", "{months}, \"{field}\": {value}")
+}
+
+test "a change's counts may be up to 10,000, whatever their chance and its months" {
+  place = each("vacancies", "extra_homes", "arrivals.A")
+  months = each(`"from": "2020-01", "until": "2020-01"`, `"from": 99999, "until": 99999`)
+  expect message_for_changes(change_at(place, months, `{"10000": 100}`)) == "accepted"
+
+  count = each("10001", "4294967296")
+  expect message_for_changes(change_at(place, months, "\{\"1\": 100, \"{count}\": 0}"))
+    == "lists[0].changes[0].{place}: has a count of {count}, but the limit is 10,000"
+}
+
+test "that limit takes each set of odds alone, and leaves out arrivals behind" {
+  most = `"from": 1, "until": 1, "extra_homes": {"10000": 100}`
+  rush = change_at(each("arrivals.B", "arrivals.C"), `"from": 1`, `{"4294967295": 100}`)
+  expect message_for_changes("{change("One", most)}, {change("Two", most)}, {rush}") == "accepted"
+}
+
+test "a change's count over 500 makes a list large, even at 0%, unless it's of arrivals behind" {
+  place = each("vacancies", "extra_homes", "arrivals.A", "arrivals.B", "arrivals.C")
+  months = each(`"from": "2020-01", "until": "2020-01"`, `"from": 99999, "until": 99999`)
+  count = each(500, 501)
+  others = change("Others", `"from": 99999, "until": 99999, "extra_homes": {"500": 100}`)
+  big = change_at(place, months, "\{\"1\": 100, \"{count}\": 0}")
+  expect parse(with_changes("{others}, {big}"), february)[0].is_large()
+    == (count == 501 and place is "vacancies" | "extra_homes" | "arrivals.A")
+}
+
+test "damaged changes are read or refused, without a panic" (at: u16, byte: u8) {
+  clearance = change_at("arrivals.A", `"from": "2026-11"`, `{"1": 100}`)
+  var changes = "{freeze(`"from": 1, "until": "2027-06"`)}, {clearance}".into_bytes()
+  changes[Int(at) % changes.size] = byte
+  _ = message_for_changes(changes.utf8_lossy())
+}

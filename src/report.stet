@@ -3,7 +3,7 @@ import time
 import unicode
 import ./compare
 import ./curve { Chance, Confidence, Curve, Range }
-import ./housing { HousingList, Passes }
+import ./housing { Change, HousingList, Passes }
 
 // A list that the household could choose, and its chances there.
 pub data Choice { list: HousingList, curve: Curve }
@@ -59,15 +59,18 @@ spec fn Report.falls_short(self, chances: Curve) -> Bool {
 }
 
 fn Report.summary(self, choice: Choice) -> Text {
-  // A list that falls short gets no wait and no month, anywhere in its summary.
+  // A list that falls short gets no wait anywhere in its summary, and no month but its changes'.
   claim before span(_) { not @falls_short(choice.curve) }
-  claim before Report.label(_, _) { not @falls_short(choice.curve) }
+  claim never uses Report.label except [Report.change_in_words, Report.wait_in_words]
 
   // It's headed by the list's name, and ends with all that's said of that list's own wait.
   claim result.starts_with("{choice.list.name}\n")
   claim result.ends_with(indented(@wait_in_words(choice.curve)))
 
-  "{choice.list.name}\n" + indented(standing(choice.list)) + indented(@wait_in_words(choice.curve))
+  changes = choice.list.changes.map(change => @change_in_words(change))
+  "{choice.list.name}\n"
+    + indented(standing(choice.list) + changes)
+    + indented(@wait_in_words(choice.curve))
 }
 
 fn indented(lines: [Text]) -> Text { lines.map(line => "  {line}\n").join("") }
@@ -87,8 +90,26 @@ table place_after(passes: Passes) -> Str {
   :lower_bands_and_newcomers => "ahead of those who join it after today"
 }
 
+fn Report.change_in_words(self, change: Change) -> Text {
+  // It gives no month but the horizon, and those of the change's that are within the forecast.
+  claim before Report.label(_, month) {
+    month == @horizon() or (1 <= month <= @horizon() and change.covers(month))
+  }
+
+  first = max(change.from, 1)
+  last = min(change.until else @horizon(), @horizon())
+  if last < 1 { return "Leaves out {change.name}, which is over." }
+  if first > @horizon() {
+    return "Leaves out {change.name}, which starts after month {@label(@horizon())}."
+  }
+
+  if first == last { return "Allows for {change.name} in month {@label(first)}." }
+  "Allows for {change.name} from month {@label(first)} to month {@label(last)}."
+}
+
 fn Report.wait_in_words(self, chances: Curve) -> List<Text> {
-  // A list that falls short gets these two lines, and no others.
+  // A list that falls short gets no month. It gets these two lines, and no others.
+  claim before Report.label(_, _) { not @falls_short(chances) }
   claim if @falls_short(chances) {
     result.size == 2
       and result[0] == "No date can be given with {percent(@confidence)} confidence."

@@ -168,3 +168,32 @@ test "the whole report has a date just where one is due" (
     expect lines.any(line => line.starts_with("In some months")) == is_rival
   }
 }
+
+test "a change's line gives only its months within the forecast" {
+  report = Report { choices: [choice("Town", [1, 2, 3, 4])], confidence: 90 }
+  cases: List<(Int, Int?, Text)> = [
+    (2, 3, "Allows for Works from month 2 to month 3."),
+    (-7, 99, "Allows for Works from month 1 to month 4."),
+    (3, none, "Allows for Works from month 3 to month 4."),
+    (2, 2, "Allows for Works in month 2."),
+    (-7, 1, "Allows for Works in month 1."),
+    (4, none, "Allows for Works in month 4."),
+    (-7, 0, "Leaves out Works, which is over."),
+    (5, 5, "Leaves out Works, which starts after month 4."),
+    (Int.max_value(), none, "Leaves out Works, which starts after month 4."),
+  ]
+
+  (from, until, line) = each(cases)
+  expect report.change_in_words(Change { name: "Works", from, until, decline: 5 }) == line
+}
+
+test "a list that falls short is told its changes' months, and no date for an offer" {
+  var town = choice("Town", [0, 0, 50])
+  town.list.changes = [Change { name: "Freeze", from: 1, until: 2, decline: 5 }]
+  start = time.YearMonth { year: 2027, month: 12 }
+  expect Report { choices: [town], confidence: 90, start }.summary(town).lines()[2..] == [
+    "  Allows for Freeze from month 1 (Dec 2027) to month 2 (Jan 2028).",
+    "  No date can be given with 90% confidence.",
+    "  The chance of an offer within 3 months is 50%.",
+  ]
+}

@@ -39,8 +39,12 @@ pub spec fn differ_only_behind(list: HousingList, other: HousingList) -> Bool {
     and (list.vacancies, list.withdrawal, list.decline)
       == (other.vacancies, other.withdrawal, other.decline)
     and every band in 0..list.band { list.bands[band] == other.bands[band] }
-    and list.changes.size == other.changes.size
-    and every at, change in list.changes { agree_above(list.band, change, other.changes[at]) }
+    and all_agree_above(list.band, list.changes, other.changes)
+}
+
+pub spec fn all_agree_above(band: Int, changes: [Change], others: [Change]) -> Bool {
+  changes.size == others.size
+    and every at, change in changes { agree_above(band, change, others[at]) }
 }
 
 // True if two changes differ only in their names, and in the arrivals in a band or lower ones.

@@ -253,6 +253,7 @@ pub fn Change.clash(self, other: Change) -> Replaced? {
 
   both_begun = max(@from, other.from)
   if not (@applies_in(both_begun) and other.applies_in(both_begun)) { return none }
+  prove @covers(both_begun) and other.covers(both_begun)
   if @vacancies is not none and other.vacancies is not none { return :vacancies }
   if @withdrawal is not none and other.withdrawal is not none { return :withdrawal }
   if @decline is not none and other.decline is not none { return :decline }
@@ -291,6 +292,7 @@ pub fn HousingList.decline_in(self, month: Int) -> Percent {
 }
 
 fn HousingList.arrivals_in(self, band: Rank, month: Int) -> Odds {
+  require band < @bands.size
   claim result == @arrivals_for(band, month)
 
   @changes_in(month).filter_map(change => change.arrivals.get(band)).first()

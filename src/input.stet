@@ -123,6 +123,10 @@ fn count_too_high(digits: Str, place: Str) -> Mistake {
 }
 
 fn read_lists(source: [u8], start: time.YearMonth? = none) -> List<HousingList> {
+  claim if succeeds {
+    every list in result { not housing.has_clash(list.changes) }
+  }
+
   file = json.decode_strict<EnteredFile>(source) catch e {
     fail mistake(if e.path.is_empty() { "the file" } else { e.path }, "{e.reason}")
   }
@@ -145,6 +149,8 @@ fn check_distinct(names: [Name], place_of: fn(Int) -> Text) {
 }
 
 fn EnteredList.checked(self, start: time.YearMonth?, place: Str) -> HousingList {
+  claim if succeeds { not housing.has_clash(result.changes) }
+
   check_distinct(@bands.map(band => band.name), _ => "{place}.bands")
   band = @rank_of(@band, "{place}.band")
   bands = @checked_bands(band, "{place}.bands")
@@ -214,6 +220,8 @@ fn EnteredList.checked_changes(
   start: time.YearMonth?,
   place: Str,
 ) -> List<Change> {
+  claim if succeeds { not housing.has_clash(result) }
+
   check_distinct(@changes.map(change => change.name), at => "{place}[{at}].name")
   var changes = List<Change>()
   for at, entered in @changes {

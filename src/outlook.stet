@@ -203,7 +203,15 @@ fn Outlook.let_lots(edit self, lots: [Odds], decline: Percent) -> Weight {
   }
 
   var offered = Nat.zero()
-  for lot in lots { offered = offered.add(@let_homes(lot, decline)) }
+  for at, lot in lots {
+    invariant every then: Plan, bet: Bet {
+      @stake(exact.lettings(lots[at..], decline, then), bet) + offered.value() * bet.on_offer()
+        <= (old self).stake(exact.lettings(lots, decline, then), bet)
+    }
+
+    offered = offered.add(@let_homes(lot, decline))
+  }
+
   offered
 }
 

@@ -111,7 +111,15 @@ fn WorstCase.let_lots(edit self, lots: [Odds], decline: Percent) -> Weight {
   }
 
   var offered = Nat.zero()
-  for lot in lots { offered = offered.add(@draw(lot, :homes(decline))) }
+  for at, lot in lots {
+    invariant every then: Plan, bet: Bet {
+      @stake(exact.lettings(lots[at..], decline, then), bet) + offered.value() * bet.on_offer()
+        <= (old self).stake(exact.lettings(lots, decline, then), bet)
+    }
+
+    offered = offered.add(@draw(lot, :homes(decline)))
+  }
+
   offered
 }
 
@@ -252,7 +260,15 @@ fn after_worst_lots(take ahead: Ahead, lots: [Odds], decline: Percent) -> Ahead?
       == if result is some(after) { at_worst(after, then, :worst, bet) } else { bet.on_offer() }
   }
 
-  for lot in lots { ahead = try after_worst_homes(ahead, lot.fewest(), decline) }
+  for at, lot in lots {
+    invariant every then: Plan, bet: Bet {
+      at_worst(ahead, exact.lettings(lots[at..], decline, then), :worst, bet)
+        == at_worst(old ahead, exact.lettings(lots, decline, then), :worst, bet)
+    }
+
+    ahead = try after_worst_homes(ahead, lot.fewest(), decline)
+  }
+
   ahead
 }
 

@@ -8,6 +8,8 @@ proof fn same_months(list: HousingList, other: HousingList, first: Int, last: In
 
   if first > last { return }
   same_months(list, other, first + 1, last)
+  same_in_force(list.changes, other.changes, list.band, first)
+  same_odds(list.in_force(first), other.in_force(first), list.band)
   same_arrivals(list, other, first, 0, vacancies(list, first, months(list, first + 1, last)))
 }
 
@@ -16,5 +18,43 @@ proof fn same_arrivals(list: HousingList, other: HousingList, month: Int, band: 
   decreases list.band - band
   claim arrivals(list, month, band, then) == arrivals(other, month, band, then)
 
-  if list.is_above(band, month) { same_arrivals(list, other, month, band + 1, then) }
+  if not list.is_above(band, month) { return }
+  same_arrivals(list, other, month, band + 1, then)
+  same_in_force(list.changes, other.changes, list.band, month)
+  same_newcomers(list.in_force(month), other.in_force(month), list.band, band)
+}
+
+proof fn same_in_force(changes: [Change], others: [Change], band: Int, month: Int) {
+  require all_agree_above(band, changes, others)
+  claim all_agree_above(
+    band,
+    changes.filter(change => change.covers(month)),
+    others.filter(change => change.covers(month)),
+  )
+
+  if changes.size > 0 {
+    same_in_force(changes[..changes.size - 1], others[..others.size - 1], band, month)
+  }
+}
+
+proof fn same_odds(changes: [Change], others: [Change], band: Int) {
+  require all_agree_above(band, changes, others)
+  claim changes.filter_map(each => each.vacancies) == others.filter_map(each => each.vacancies)
+  claim changes.filter_map(each => each.extra_homes) == others.filter_map(each => each.extra_homes)
+  claim changes.filter_map(each => each.withdrawal) == others.filter_map(each => each.withdrawal)
+  claim changes.filter_map(each => each.decline) == others.filter_map(each => each.decline)
+
+  if changes.size > 0 {
+    same_odds(changes[..changes.size - 1], others[..others.size - 1], band)
+  }
+}
+
+proof fn same_newcomers(changes: [Change], others: [Change], band: Int, above: Int) {
+  require all_agree_above(band, changes, others), 0 <= above < band
+  claim changes.filter_map(each => each.arrivals.get(above))
+    == others.filter_map(each => each.arrivals.get(above))
+
+  if changes.size > 0 {
+    same_newcomers(changes[..changes.size - 1], others[..others.size - 1], band, above)
+  }
 }

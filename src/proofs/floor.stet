@@ -120,7 +120,7 @@ proof fn floor_of_months(list: HousingList, first: Int, last: Int) {
 
   later = exact.months(list, first + 1, last)
   floor_of_months(list, first + 1, last)
-  floor_of_draw(list.vacancies_for(first), :homes(list.decline_for(first)), later)
+  floor_of_lettings(list.homes_for(first), list.decline_for(first), later)
   floor_of_arrivals(list, first, 0, exact.vacancies(list, first, later))
   floor_of_promotion(
     list.groups_ahead(first),
@@ -214,6 +214,15 @@ proof fn floor_of_arrivals(list: HousingList, month: Int, band: Int, then: Plan)
     :arrivals(group),
     exact.arrivals(list, month, band + 1, then),
   )
+}
+
+proof fn floor_of_lettings(lots: [Odds], decline: Percent, then: Plan) {
+  require is_floor(then)
+  claim is_floor(exact.lettings(lots, decline, then))
+
+  first = lots.first() else return
+  floor_of_lettings(lots[1..], decline, then)
+  floor_of_draw(first, :homes(decline), exact.lettings(lots[1..], decline, then))
 }
 
 proof fn floor_of_draw(odds: Odds, counted: Counted, then: Plan) {

@@ -34,7 +34,7 @@ proof fn possible_months(list: HousingList, first: Int, last: Int) {
 
   later = exact.months(list, first + 1, last)
   possible_months(list, first + 1, last)
-  possible_vacancies(list.vacancies_for(first), list.decline_for(first), later)
+  possible_lettings(list.homes_for(first), list.decline_for(first), later)
   possible_arrivals(list, first, 0, exact.vacancies(list, first, later))
   from_arrivals = exact.arrivals(list, first, 0, exact.vacancies(list, first, later))
   possible_withdrawals(0, list.groups_ahead(first), list.withdrawal_for(first), from_arrivals)
@@ -150,6 +150,15 @@ proof fn may_be_drawn(
   if at > 0 {
     may_be_drawn(ahead, outcomes[1..], at - 1, counted, then, bet)
   }
+}
+
+proof fn possible_lettings(lots: [Odds], decline: Percent, then: Plan) {
+  require is_possible(then)
+  claim is_possible(exact.lettings(lots, decline, then))
+
+  first = lots.first() else return
+  possible_lettings(lots[1..], decline, then)
+  possible_vacancies(first, decline, exact.lettings(lots[1..], decline, then))
 }
 
 proof fn possible_vacancies(odds: Odds, decline: Percent, then: Plan) {

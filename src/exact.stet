@@ -1,7 +1,7 @@
 // What "the exact chance of an offer" means. This is the definition that the forecast is proved
 // against, so read it to see what that proof says. None of it runs, and it shares no code with the
 // forecast: it lists every way that the months could go, one person's choice at a time.
-part proofs/bets, proofs/fairness
+part proofs/bets, proofs/fairness, proofs/later_changes
 
 import ./housing { Change, HousingList }
 import ./odds { Odds, Outcome, Percent }
@@ -54,6 +54,33 @@ pub spec fn agree_above(band: Int, change: Change, other: Change) -> Bool {
       == (other.vacancies, other.withdrawal, other.decline)
     and change.extra_homes == other.extra_homes
     and every above in 0..band { change.arrivals.get(above) == other.arrivals.get(above) }
+}
+
+// A change never alters the chance for any month before it begins.
+pub proof fn a_change_alters_nothing_sooner(
+  changed: HousingList,
+  list: HousingList,
+  at: Int,
+  month: Int,
+) {
+  require lacks_change(list, changed, at), month < changed.changes[at].from
+  claim figure(changed, month) == figure(list, month)
+
+  same_months_before(changed, list, at, 1, month)
+  same_today(changed, list)
+}
+
+// True if a list is the changed one, but without one of its changes.
+pub spec fn lacks_change(list: HousingList, changed: HousingList, at: Int) -> Bool {
+  differ_only_in_changes(list, changed)
+    and 0 <= at < changed.changes.size
+    and identical(list.changes, changed.changes[..at] + changed.changes[at + 1..])
+}
+
+pub spec fn differ_only_in_changes(list: HousingList, other: HousingList) -> Bool {
+  (list.band, list.position, list.promotions) == (other.band, other.position, other.promotions)
+    and (list.bands, list.vacancies, list.withdrawal, list.decline)
+      == (other.bands, other.vacancies, other.withdrawal, other.decline)
 }
 
 pub spec fn from_today(list: HousingList, last: Int) -> Future {

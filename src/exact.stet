@@ -1,7 +1,7 @@
 // What "the exact chance of an offer" means. This is the definition that the forecast is proved
 // against, so read it to see what that proof says. None of it runs, and it shares no code with the
 // forecast: it lists every way that the months could go, one person's choice at a time.
-part proofs/bets, proofs/fairness, proofs/later_changes
+part proofs/bets, proofs/extra_homes, proofs/fairness, proofs/later_changes
 
 import ./housing { Change, HousingList }
 import ./odds { Odds, Outcome, Percent }
@@ -68,6 +68,33 @@ pub proof fn a_change_alters_nothing_sooner(
 
   same_months_before(changed, list, at, 1, month)
   same_today(changed, list)
+}
+
+// Extra homes never make the chances worse.
+pub proof fn extra_homes_never_hurt(changed: HousingList, list: HousingList, at: Int, month: Int) {
+  require lacks_extra_homes(list, changed, at)
+  claim figure(changed, month) >= figure(list, month)
+
+  better_months(changed, list, at, 1, month)
+  same_today(changed, list)
+  better_figure(changed, list, month)
+}
+
+// True if a list is the changed one, but without one change's extra homes. If that change gives
+// nothing else, it may be left out altogether.
+pub spec fn lacks_extra_homes(list: HousingList, changed: HousingList, at: Int) -> Bool {
+  change = changed.changes.get(at) else return false
+  rest = Change { ..change, extra_homes: none }
+  (differ_only_in_changes(list, changed)
+      and identical(list.changes, changed.changes.with_item_at(at, rest)))
+    or (lacks_change(list, changed, at) and replaces_nothing(change))
+}
+
+pub spec fn replaces_nothing(change: Change) -> Bool {
+  change.vacancies is none
+    and change.withdrawal is none
+    and change.decline is none
+    and change.arrivals.is_empty()
 }
 
 // True if a list is the changed one, but without one of its changes.

@@ -98,3 +98,40 @@ pub proof fn mean_rises(a: Int, b: Int, x: Int, y: Int, higher_x: Int, higher_y:
   require x <= higher_x, y <= higher_y
   claim mean(a, x, b, y) <= mean(a, higher_x, b, higher_y)
 }
+
+pub proof fn at_least_every_outcome(
+  ahead: [Int],
+  outcomes: [Outcome],
+  counted: Counted,
+  then: Plan,
+  bet: Bet,
+  floor: Int,
+) {
+  require outcomes.size > 0
+  require every outcome in outcomes {
+    outcome.percent > 0 and floor <= happening(ahead, outcome.count, counted, then).worth(bet)
+  }
+
+  claim floor <= drawing(ahead, outcomes, counted, then).worth(bet)
+
+  if outcomes.size > 1 {
+    at_least_every_outcome(ahead, outcomes[1..], counted, then, bet, floor)
+  }
+}
+
+pub proof fn at_least_either_answer(
+  people: Int,
+  decline: Percent,
+  all_decline: Future,
+  accepted: Future,
+  bet: Bet,
+  floor: Int,
+) {
+  require (decline == 0 and people > 0) or floor <= all_decline.worth(bet)
+  require decline == 100 or people <= 0 or floor <= accepted.worth(bet)
+  claim floor <= asking(people, decline, all_decline, accepted).worth(bet)
+
+  if people > 0 and decline > 0 {
+    at_least_either_answer(people - 1, decline, all_decline, accepted, bet, floor)
+  }
+}

@@ -253,28 +253,15 @@ proof fn floor_of_draw(odds: Odds, counted: Counted, then: Plan) {
         }
       }
 
-      at_least_every_outcome(real, outcomes, counted, then, bet, at_worst(worst, plan, luck, bet))
+      exact.at_least_every_outcome(
+        real,
+        outcomes,
+        counted,
+        then,
+        bet,
+        at_worst(worst, plan, luck, bet),
+      )
     }
-  }
-}
-
-proof fn at_least_every_outcome(
-  ahead: [Int],
-  outcomes: [Outcome],
-  counted: Counted,
-  then: Plan,
-  bet: Bet,
-  floor: Int,
-) {
-  require outcomes.size > 0
-  require every outcome in outcomes {
-    outcome.percent > 0 and floor <= exact.happening(ahead, outcome.count, counted, then).worth(bet)
-  }
-
-  claim floor <= exact.drawing(ahead, outcomes, counted, then).worth(bet)
-
-  if outcomes.size > 1 {
-    at_least_every_outcome(ahead, outcomes[1..], counted, then, bet, floor)
   }
 }
 
@@ -372,7 +359,7 @@ proof fn floor_of_offering(
     }
   }
 
-  at_least_either_answer(
+  exact.at_least_either_answer(
     real[group],
     decline,
     exact.offering(real, group + 1, decline, homes, then),
@@ -380,21 +367,4 @@ proof fn floor_of_offering(
     bet,
     worst_homes(worst, fewer, decline, then, luck, bet),
   )
-}
-
-proof fn at_least_either_answer(
-  people: Int,
-  decline: Percent,
-  all_decline: Future,
-  accepted: Future,
-  bet: Bet,
-  floor: Int,
-) {
-  require (decline == 0 and people > 0) or floor <= all_decline.worth(bet)
-  require decline == 100 or people <= 0 or floor <= accepted.worth(bet)
-  claim floor <= exact.asking(people, decline, all_decline, accepted).worth(bet)
-
-  if people > 0 and decline > 0 {
-    at_least_either_answer(people - 1, decline, all_decline, accepted, bet, floor)
-  }
 }

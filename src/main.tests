@@ -613,3 +613,24 @@ test "six months without lettings take Riverside from 90.1% to 55.5%" with scena
     expect run_command("- -m 24", input: frozen).stdout.contains("\n   24      55.5% ")
   })
 }
+
+const changes_example: [u8] = embed "../examples/changes.json"
+
+test "a list's changes are in its summary, as README.md shows" with scenarios {
+  summary = """
+    Riverside
+      Position 12 in band C, with 19 people ahead.
+      Moves up to band B after 12 months, to the back of that band.
+      Allows for Freeze from month 1 (Feb 2027) to month 6 (Jul 2027).
+      Allows for Mill Lane in month 10 (Nov 2027).
+      Allows for Clearance from month 13 (Feb 2028) to month 36 (Jan 2030).
+      Leaves out Roof works, which is over.
+      No date can be given with 90% confidence.
+      The chance of an offer within 36 months is 47.6%.
+    """
+
+  with_tool(() => {
+    stdout = run_command("- --months 36 --start 2027-02", input: changes_example).stdout
+    expect stdout.contains("\n\n{summary}\n\n")
+  })
+}

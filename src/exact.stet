@@ -67,7 +67,6 @@ pub proof fn a_change_alters_nothing_sooner(
   claim figure(changed, month) == figure(list, month)
 
   same_months_before(changed, list, at, 1, month)
-  same_today(changed, list)
 }
 
 // Extra homes never make the chances worse.
@@ -76,7 +75,6 @@ pub proof fn extra_homes_never_hurt(changed: HousingList, list: HousingList, at:
   claim figure(changed, month) >= figure(list, month)
 
   better_months(changed, list, at, 1, month)
-  same_today(changed, list)
   better_figure(changed, list, month)
 }
 

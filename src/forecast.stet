@@ -64,6 +64,8 @@ fn forecast_to_scale(list: HousingList, horizon: Horizon, scale: Scale) -> Curve
     invariant every at, chance in chances { chance.units == exact.figure(list, at + 1) }
     invariant if certain_from is some(certain) { chances.size < certain }
     invariant outlook_is_sound(outlook, offered, list, chances.size)
+
+    // The worst case may be some months behind the outlook.
     invariant worst_is_sound(worst, offered_at_worst, list, worst_months)
 
     month = chances.size + 1
@@ -111,6 +113,7 @@ fn catch_up(
   claim worst.scale == old worst.scale and offered.value() >= (old offered).value()
 
   for months_gone in done..last {
+    // It stays a lower bound, a month at a time.
     invariant worst_is_sound(worst, offered, list, months_gone)
 
     offered = offered.add(worst.advance(list, months_gone + 1))

@@ -34,8 +34,6 @@ spec fn is_better(better: Plan, worse: Plan) -> Bool {
 proof fn better_for(queues: Queues, better: Plan, worse: Plan) {
   require is_better(better, worse), queues.are_in_order()
   claim worth(queues.longer, worse, queues.bet()) <= worth(queues.shorter, better, queues.bet())
-
-  prove queues.favor(better, worse)
 }
 
 proof fn better_figure(changed: HousingList, list: HousingList, month: Int) {
@@ -51,7 +49,6 @@ proof fn better_figure(changed: HousingList, list: HousingList, month: Int) {
     prize: better.ways() * worse.ways(),
   }
 
-  better_for(queues, months(changed, 1, month), months(list, 1, month))
   worth_is_exact(better, queues.bet(), worse.ways())
   worth_is_exact(worse, queues.bet(), better.ways())
   rounding_keeps_order(worse.ways_to(:offer), worse.ways(), better.ways_to(:offer), better.ways())
@@ -63,7 +60,6 @@ proof fn rounding_keeps_order(a: Int, out_of_a: Int, b: Int, out_of_b: Int) {
 
   low = 1000 * a / out_of_a
   prove out_of_b * (low * out_of_a) <= out_of_b * (1000 * a)
-  prove low * out_of_b <= 1000 * b
 }
 
 proof fn better_months(changed: HousingList, list: HousingList, at: Int, first: Int, last: Int) {
@@ -80,8 +76,12 @@ proof fn better_months(changed: HousingList, list: HousingList, at: Int, first: 
 
   better = vacancies(changed, first, better_later)
   worse = vacancies(list, first, later)
-  same_arrivals_by_band(changed, list, first, 0, better)
-  prove before_vacancies(changed, first, better) == before_vacancies(list, first, better)
+
+  // Up to its homes, the month is the same in both lists.
+  prove before_vacancies(changed, first, better) == before_vacancies(list, first, better) by {
+    same_arrivals_by_band(changed, list, first, 0, better)
+  }
+
   better_before_vacancies(list, first, better, worse)
 }
 
@@ -96,6 +96,16 @@ spec fn later_in_force(list: HousingList, at: Int, month: Int) -> [Change] {
   require 0 <= at < list.changes.size
 
   list.changes[at + 1..].filter(change => change.covers(month))
+}
+
+proof fn in_force_around(list: HousingList, at: Int, month: Int) {
+  require 0 <= at < list.changes.size
+  claim identical(
+    list.in_force(month),
+    list.changes[..at].filter(change => change.covers(month))
+      + (if list.changes[at].covers(month) { [list.changes[at]] } else { [] })
+      + list.changes[at + 1..].filter(change => change.covers(month)),
+  )
 }
 
 proof fn in_force_without_homes(changed: HousingList, list: HousingList, at: Int, month: Int) {
@@ -116,13 +126,6 @@ proof fn in_force_without_homes(changed: HousingList, list: HousingList, at: Int
   claim if not change.covers(month) { identical(list.in_force(month), changed.in_force(month)) }
 
   in_force_around(changed, at, month)
-  if list.changes.size == changed.changes.size {
-    prove identical(list.changes[..at], changed.changes[..at])
-    prove identical(list.changes[at + 1..], changed.changes[at + 1..])
-    in_force_around(list, at, month)
-  } else {
-    filter_join(changed.changes[..at], changed.changes[at + 1..], each => each.covers(month))
-  }
 }
 
 proof fn only_homes_differ(changed: HousingList, list: HousingList, at: Int, month: Int) {
@@ -329,10 +332,7 @@ proof fn lettings_join(first: [Odds], second: [Odds], decline: Percent, then: Pl
   claim lettings(first + second, decline, then)
     == lettings(first, decline, lettings(second, decline, then))
 
-  if first.size > 0 {
-    prove (first + second)[1..] == first[1..] + second
-    lettings_join(first[1..], second, decline, then)
-  }
+  if first.size > 0 { lettings_join(first[1..], second, decline, then) }
 }
 
 proof fn better_with_a_lot(
@@ -352,12 +352,12 @@ proof fn better_with_a_lot(
   better_next = lettings(later, decline, better)
   worse_next = lettings(later, decline, worse)
   with_extra = Plan.draw(extra.outcomes, :homes(decline), better_next)
+
+  // Work back from the end: the later lots, then the extra one, and then the earlier ones.
   better_lettings(later, decline, better, worse)
   better_with_homes(extra, decline, better_next, worse_next)
   better_lettings(earlier, decline, with_extra, worse_next)
-  lettings_join(earlier + [extra], later, decline, better)
   lettings_join(earlier, [extra], decline, better_next)
-  lettings_join(earlier, later, decline, worse)
 }
 
 proof fn better_with_homes(extra: Odds, decline: Percent, better: Plan, worse: Plan) {
@@ -458,9 +458,8 @@ proof fn better_homes(
   claim happening(queues.longer, fewer, :homes(decline), worse).worth(queues.bet())
     <= happening(queues.shorter, homes, :homes(decline), better).worth(queues.bet())
 
-  if homes == 0 {
-    better_for(queues, better, worse)
-  } else if fewer < homes {
+  if homes == 0 { return }
+  if fewer < homes {
     better_spare_home(queues, 0, homes, fewer, decline, better, worse)
   } else {
     better_offering(queues, 0, homes, decline, better, worse)

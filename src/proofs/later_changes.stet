@@ -1,11 +1,6 @@
 // Why a change makes no difference to the months before it begins.
 part of exact
 
-proof fn same_today(list: HousingList, other: HousingList) {
-  require differ_only_in_changes(list, other)
-  claim today(list) == today(other)
-}
-
 proof fn same_months_before(
   changed: HousingList,
   list: HousingList,
@@ -19,8 +14,6 @@ proof fn same_months_before(
 
   if first > last { return }
   same_months_before(changed, list, at, first + 1, last)
-  in_force_around(changed, at, first)
-  filter_join(changed.changes[..at], changed.changes[at + 1..], change => change.covers(first))
   prove identical(changed.in_force(first), list.in_force(first))
   same_arrivals_by_band(
     changed,
@@ -29,19 +22,6 @@ proof fn same_months_before(
     0,
     vacancies(list, first, months(list, first + 1, last)),
   )
-}
-
-proof fn in_force_around(list: HousingList, at: Int, month: Int) {
-  require 0 <= at < list.changes.size
-  claim identical(
-    list.in_force(month),
-    list.changes[..at].filter(change => change.covers(month))
-      + (if list.changes[at].covers(month) { [list.changes[at]] } else { [] })
-      + list.changes[at + 1..].filter(change => change.covers(month)),
-  )
-
-  filter_join(list.changes[..at], [list.changes[at]], change => change.covers(month))
-  filter_join(list.changes[..at + 1], list.changes[at + 1..], change => change.covers(month))
 }
 
 proof fn same_arrivals_by_band(

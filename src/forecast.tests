@@ -482,3 +482,21 @@ test "agrees with a sample when changes overlap two promotions" {
   passes = each(Passes.all)
   expect_a_sample_to_agree(HousingList { ..twice_promoted(passes, passes), changes })
 }
+
+test "agrees with the model on the longest small list, when no odds are round" {
+  set_time_limit(120s)
+  small = SmallList {
+    bands: [(2, :awkward); 3],
+    bands_below: 0,
+    others_behind: 0,
+    promotions: [none, none],
+    first_promotion: 0,
+    vacancies: (2, :awkward, 0),
+    withdrawal: :awkward,
+    decline: :awkward,
+  }
+
+  block = new_homes(3, 4, either(2, :awkward, 0))
+  list = HousingList { ..small.build(), changes: [block, block] }
+  expect forecast(list, 4).chances == model.chances(list, 4)
+}

@@ -128,7 +128,9 @@ pub fn chances(list: HousingList, horizon: Int) -> List<Chance> {
     }
   }
 
-  whole = Nat.from_u64(10).pow(600)
+  // Each draw takes up to six places. Four months of a small list have 42 withdrawals, 12 arrivals,
+  // 12 lots of homes and 105 offers at most.
+  whole = Nat.from_u64(10).pow(1100)
   var worlds = Map.of_pairs([(today, whole)]), by_month = List<Chance>()
   for month in 1..=horizon {
     worlds = play_month(worlds, dated.as_in(list, month), month)

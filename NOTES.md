@@ -1,14 +1,18 @@
 # Notes
 
 ## Open questions
-None.
+- Should a list that reaches 50%, but not the confidence, get an even-chance month? The ticket for
+  `--even-chance` would give it one, but SPEC.md and rule 3 say that it gets no date, and the ticket
+  doesn't mention them. So it gets none, like Old Town in README.md, at 64%. Giving it one needs an
+  exception in SPEC.md and rule 3.
 
 ## Rules that must always hold
 1. Someone who joins my band after me never moves ahead of me.
 2. My chance of having had an offer never falls from one month to the next.
 3. If the confidence I asked for isn't reached within the horizon, I'm given no date. If it is, I'm
    given the first month that reaches it. That goes for a list's summary and for the comparison. The
-   months that a change covers aren't a date for an offer, so I'm told those either way.
+   months that a change covers aren't a date for an offer, so I'm told those either way. An
+   even-chance month is one, so I'm told it only if the confidence is reached.
 4. Every chance I'm shown is the exact chance, rounded down, with or without changes. I'm told 100%
    only if an offer is certain.
 5. A promotion never makes my chances worse.
@@ -17,6 +21,8 @@ None.
    in a file that's within them.
 8. A change never alters my chance for any month before it begins.
 9. Extra homes never make my chances worse.
+10. Any even-chance month that I'm given is the first in which my chance reaches 50%.
+11. `--even-chance` changes no chance, no range and no verdict.
 
 ## Other rules
 - Each promotion says whom it passes, by one of README.md's three policies. Someone who was in the
@@ -36,8 +42,8 @@ None.
 - A list that's within the limits may take minutes. If README.md counts it as large, the caseworker is
   told so on standard error, whatever the horizon. A file that's refused gets no such warning.
 - The limits and that warning go by the household's band today, even if a promotion is due at once.
-- The comparison gives only the first month that reaches the confidence, since the chance of an offer
-  inside a range can be lower than that. Each list's own summary keeps its range.
+- The comparison gives the first month that reaches the confidence and not a range, since the chance of
+  an offer inside a range can be lower than that. Each list's own summary keeps its range.
 - The household itself never withdraws, and its first offer counts whether or not it accepts.
 - Someone who declines a home keeps their place, and may be offered another in the same month.
 - With a confidence of 10% or less, the range is a single month.

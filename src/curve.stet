@@ -73,3 +73,19 @@ pub fn Curve.range(self, confidence: Confidence) -> Range? {
   first = @month_reaching(min(long_shot, confidence)) else panic("a higher chance was reached")
   Range { first, last }
 }
+
+// Returns the first month with an even chance or better, or none if there's no date to give.
+pub fn Curve.even_chance_month(self, confidence: Confidence) -> Int? {
+  // There's no date just when 50%, or the confidence, isn't reached within the horizon.
+  claim (result is none)
+    == (@chances.all(chance => chance < 50) or @chances.all(chance => chance < confidence))
+
+  claim if result is some(month) {
+    1 <= month <= @chances.size
+      and @chances[month - 1] >= 50
+      and every chance in @chances[..month - 1] { chance < 50 }
+  }
+
+  if @month_reaching(confidence) is none { return none }
+  @month_reaching(50)
+}

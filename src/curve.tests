@@ -14,3 +14,15 @@ test "a near miss gives no date" {
   expect Curve([0]).range(0.1) is none
   expect Curve([99.9]).range(100) is none
 }
+
+test "the even-chance month is the first at 50% or more, whatever confidence is reached" {
+  confidence: Confidence = each(0.1, 10, 50, 89.9)
+  expect rising().even_chance_month(confidence) == 4
+  expect Curve([49.9, 90]).even_chance_month(confidence) == 2
+  expect Curve([100]).even_chance_month(confidence) == 1
+}
+
+test "there's none unless both 50% and the confidence are reached" {
+  expect Curve([10, 49.9]).even_chance_month(10) is none
+  expect rising().even_chance_month(90) is none
+}

@@ -22,6 +22,7 @@ data Options {
   months: Horizon = 60,         // how far ahead to look
   confidence: Confidence = 90,  // how likely an offer has to be before a date is given
   start: time.YearMonth?,       // the date of month 1, to show dates beside the months
+  even_chance: Bool,            // also say when each list reaches 50%, if it reaches the confidence
 } where is_on_calendar(start, months), "--months runs past the end of the calendar"
 
 fn is_on_calendar(start: time.YearMonth?, months: Horizon) -> Bool {
@@ -33,7 +34,8 @@ Options is cli.Cli {
   file as "FILE",
   months as "-m --months",
   confidence as "-c --confidence PERCENT",
-  start as "--start YYYY-MM"
+  start as "--start YYYY-MM",
+  even_chance as "--even-chance"
 }
 
 fn run(options: Options) {
@@ -41,6 +43,7 @@ fn run(options: Options) {
   claim before Report.text(report) {
     report.confidence == options.confidence
       and report.start == options.start
+      and report.shows_even_chance == options.even_chance
       and every choice in report.choices {
         choice.curve.chances.size == options.months and every at, chance in choice.curve.chances {
           chance.units == exact.figure(choice.list, at + 1)
@@ -74,7 +77,13 @@ fn run(options: Options) {
   }
 
   choices = lists.map(list => Choice { list, curve: forecast.forecast(list, options.months) })
-  text = Report { choices, confidence: options.confidence, start: options.start }.text()
+  text = Report {
+    choices,
+    confidence: options.confidence,
+    start: options.start,
+    shows_even_chance: options.even_chance,
+  }.text()
+
   io.with_stdout(print => print(text))
 }
 

@@ -634,3 +634,83 @@ test "a list's changes are in its summary, as README.md shows" with scenarios {
     expect stdout.contains("\n\n{summary}\n\n")
   })
 }
+
+fn general(name: Str, vacancies: Str, position: Int = 1, changes: Str = "") -> Text {
+  list_of(name, [band("General", 10)], "General", position, vacancies, changes: changes)
+}
+
+test "--even-chance ends a summary with the first month that reaches 50%" with scenarios {
+  lists = file_of([general("Town", `{"0": 80, "1": 20}`)])
+  stdout = """
+    Chance of an offer by the end of each month, rounded down
+
+    Month   Town
+        1  20.0%
+        2  36.0%
+        3  48.8%
+        4  59.0%
+        5  67.2%
+        6  73.7%
+        7  79.0%
+        8  83.2%
+        9  86.5%
+       10  89.2%
+       11  91.4%
+       12  93.1%
+
+    Town
+      Position 1 in band General, with 0 people ahead.
+      Plan for a wait of 1 to 11 months, though it could be longer.
+      The chance of an offer by the end of month 11 is 91.4%.
+      There's an even chance or better by the end of month 4.
+
+    These chances are only as good as the odds entered. They aren't a promise.
+
+    """
+
+  with_tool(() => {
+    expect run_command("- --months 12 --even-chance", input: lists) == CommandResult { stdout }
+  })
+}
+
+test "that line is given even if the summary has named its month" with scenarios {
+  lists = file_of([general("Town", `{"0": 70, "1": 30}`)])
+  stdout = """
+    Chance of an offer by the end of each month, rounded down
+
+    Month   Town
+        1  30.0%
+        2  51.0%
+        3  65.7%
+
+    Town
+      Position 1 in band General, with 0 people ahead.
+      Plan for a wait of 1 to 2 months, though it could be longer.
+      The chance of an offer by the end of month 2 is 51%.
+      There's an even chance or better by the end of month 2.
+
+    These chances are only as good as the odds entered. They aren't a promise.
+
+    """
+
+  with_tool(() => {
+    expect run_command("- --months 3 --confidence 50 --even-chance", input: lists)
+      == CommandResult { stdout }
+  })
+}
+
+test "a list that reaches 50% but not the confidence gets no even-chance month" with scenarios {
+  with_tool(() => {
+    result = run_command("town.json -m 4 --even-chance")
+    expect result.stdout.contains("\n  The chance of an offer within 4 months is 68.7%.\n\n")
+    expect result == run_command("town.json -m 4")
+  })
+}
+
+test "--even-chance is in the help, and takes no value" with scenarios {
+  with_tool(() => {
+    expect run_command("--help").stdout.contains("\n  --even-chance  ")
+    result = run_command("town.json --even-chance=50")
+    expect result.exit_code == 2 and result.stdout == ""
+  })
+}

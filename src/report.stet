@@ -12,6 +12,7 @@ pub data Report {
   choices: List<Choice>,
   confidence: Confidence,
   start: time.YearMonth? = none,  // Month 1 on the calendar.
+  shows_even_chance: Bool = false,
 }
   where choices.size > 0
     and every choice in choices { choice.curve.chances.size == choices[0].curve.chances.size }
@@ -128,12 +129,24 @@ fn Report.wait_in_words(self, chances: Curve) -> List<Text> {
           + "{percent(chance)}."
   }
 
-  // The only other month that it's given is the one that starts the range.
+  // The only other months that it's given are the one that starts the range, and the one below.
+  spec has_even_chance = @shows_even_chance and any chance in chances.chances { chance >= 50 }
   claim if chances.range(@confidence) is some(range) {
-    result.size == (if range.first == 1 { 2 } else { 3 })
+    result.size == (if range.first == 1 { 2 } else { 3 }) + (if has_even_chance { 1 } else { 0 })
       and (range.first == 1
         or result[2]
           == "The chance of one before month {@label(range.first)} is under {percent(10)}.")
+  }
+
+  // If it's asked for, the last line gives the first month that reaches 50%.
+  claim if @shows_even_chance and not @falls_short(chances) {
+    every at, chance in chances.chances {
+      is_first = every earlier in chances.chances[..at] { earlier < 50 }
+      if chance >= 50 and is_first {
+        result[result.size - 1]
+          == "There's an even chance or better by the end of month {@label(at + 1)}."
+      }
+    }
   }
 
   range = chances.range(@confidence) else return [
@@ -150,6 +163,10 @@ fn Report.wait_in_words(self, chances: Curve) -> List<Text> {
   if range.first > 1 {
     first = @label(range.first)
     lines.push("The chance of one before month {first} is under {percent(curve.long_shot)}.")
+  }
+
+  if @shows_even_chance and chances.even_chance_month(@confidence) is some(month) {
+    lines.push("There's an even chance or better by the end of month {@label(month)}.")
   }
 
   lines

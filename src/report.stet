@@ -189,35 +189,63 @@ fn advice(range: Range, chance: Chance) -> Text {
 }
 
 fn Report.comparison_table(self) -> Text {
-  var rows: List<List<Text>> = [
-    [
-      "List",
-      "Ahead today",
-      "{percent(@confidence)} chance by",
-      "Offer within {months(@horizon())}",
-    ],
+  var headings: List<Text> = [
+    "List",
+    "Ahead today",
+    "{percent(@confidence)} chance by",
+    "Offer within {months(@horizon())}",
   ]
 
-  for choice in @choices { rows.push(@comparison_row(choice)) }
-  "The lists compared\n\n" + unicode.format_table(rows, [:left, :right, :left, :right])
+  var alignments: List<unicode.Align> = [:left, :right, :left, :right]
+  if @shows_even_chance {
+    headings.insert(even_chance_column, "Even chance by")
+    alignments.insert(even_chance_column, :left)
+  }
+
+  rows = [headings] + @choices.map(choice => @comparison_row(choice))
+  "The lists compared\n\n" + unicode.format_table(rows, alignments)
 }
 
+const even_chance_column = 2
+
 fn Report.comparison_row(self, choice: Choice) -> List<Text> {
+  claim result.size == (if @shows_even_chance { 5 } else { 4 }) and result[0] == choice.list.name
+
   // A list's month is the first in which it reaches the confidence, or "no date" if it falls short.
-  claim result.size == 4 and result[0] == choice.list.name
-  claim if @falls_short(choice.curve) { result[2] == "no date" }
+  claim if @falls_short(choice.curve) { result[result.size - 2] == "no date" }
   claim every at, chance in choice.curve.chances {
     is_first = every earlier in choice.curve.chances[..at] { earlier < @confidence }
-    if chance >= @confidence and is_first { result[2] == "month {@label(at + 1)}" }
+    if chance >= @confidence and is_first { result[result.size - 2] == "month {@label(at + 1)}" }
+  }
+
+  // Its even-chance month is the first that reaches 50%. If it falls short, it gets no date here
+  // either.
+  claim if @shows_even_chance {
+    if @falls_short(choice.curve) or every chance in choice.curve.chances { chance < 50 } {
+      result[2] == "no date"
+    } else {
+      every at, chance in choice.curve.chances {
+        is_first = every earlier in choice.curve.chances[..at] { earlier < 50 }
+        if chance >= 50 and is_first { result[2] == "month {@label(at + 1)}" }
+      }
+    }
   }
 
   // Its chance is its own, at the horizon.
-  claim choice.curve.chances.last() is some(last) and result[3] == "{last}%"
+  claim choice.curve.chances.last() is some(last) and result[result.size - 1] == "{last}%"
 
-  date =
-    choice.curve.month_reaching(@confidence).map(month => "month {@label(month)}") else "no date"
+  date = @date_cell(choice.curve.month_reaching(@confidence))
   ahead = choice.list.ahead_today().sum()
-  [choice.list.name, "{ahead}", date, "{choice.curve.by_horizon()}%"]
+  var row: List<Text> = [choice.list.name, "{ahead}", date, "{choice.curve.by_horizon()}%"]
+  if @shows_even_chance {
+    row.insert(even_chance_column, @date_cell(choice.curve.even_chance_month(@confidence)))
+  }
+
+  row
+}
+
+fn Report.date_cell(self, month: Int?) -> Text {
+  month.map(number => "month {@label(number)}") else "no date"
 }
 
 fn Report.verdict(self) -> Text {

@@ -81,6 +81,8 @@ table Level | chance: Chance {
   nothing   | 0
   least     | 0.1
   long_shot | 10
+  not_even  | 49.9
+  even      | 50
   near_miss | 89.9
   usual     | 90
   nearly    | 99.9
@@ -96,6 +98,10 @@ fn counts_in(text: Str) -> List<Int> {
 }
 
 const punctuation = ascii_set("(),.")
+
+fn cells_of(row: Str) -> List<Str> {
+  row.split_text("  ").map(cell => cell.trim()).filter(cell => not cell.is_empty())
+}
 
 test "the whole report has a date just where one is due" (
   levels: FewCurves,
@@ -139,7 +145,7 @@ test "the whole report has a date just where one is due" (
   dates: List<Text> = ["Nov 2027", "Dec 2027", "Jan 2028", "Feb 2028"]
   for at, row in rows[1..] {
     expect row.starts_with(names[at]) and row.ends_with(" {curves[at][3]}%")
-    cells = row.split_text("  ").map(cell => cell.trim()).filter(cell => not cell.is_empty())
+    cells = cells_of(row)
     expect cells.size == 4
     expect cells[2] == match months_short[at] {
       4 => "no date"
@@ -166,6 +172,43 @@ test "the whole report has a date just where one is due" (
     expect lines.any(line => line.starts_with("Quickest") or line.starts_with("Best"))
       == is_leader[at]
     expect lines.any(line => line.starts_with("In some months")) == is_rival
+  }
+}
+
+test "the even chance adds a line and a column to a report, and changes nothing else" (
+  levels: FewCurves,
+  target: Target,
+) {
+  curves = levels.map(four => four.map(level => level.chance).sorted())
+  plain = Report {
+    choices: List.filled_by(curves.size, at => choice("List {at}", curves[at])),
+    confidence: target.chance,
+  }
+
+  var expected = plain.text().split_text("\n\n").map(paragraph => copy paragraph)
+  var column: List<Text> = ["Even chance by"]
+  for at, chances in curves {
+    if chances[3] >= 50 and chances[3] >= target.chance {
+      month = chances.count(chance => chance < 50) + 1
+      expected[2 + at].add("\n  There's an even chance or better by the end of month {month}.")
+      column.push("month {month}")
+    } else {
+      column.push("no date")
+    }
+  }
+
+  paragraphs = Report { ..plain, shows_even_chance: true }.text().split_text("\n\n").list()
+  expect paragraphs.size == expected.size
+  for at, paragraph in paragraphs {
+    is_comparison = at > 0 and paragraphs[at - 1] == "The lists compared"
+    if is_comparison {
+      rows = paragraph.lines().map(row => cells_of(row))
+      expect rows.map(cells => copy cells[2]) == column
+      expect rows.map(cells => cells[..2] + cells[3..])
+        == expected[at].lines().map(row => cells_of(row))
+    } else {
+      expect paragraph == expected[at]
+    }
   }
 }
 

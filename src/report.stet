@@ -313,3 +313,24 @@ fn months(count: Int) -> Text { count.with_noun("month", "months") }
 fn percent(chance: Chance) -> Text {
   if chance == 0 { "under 0.1%" } else { "{chance.text().without_trailing_zeros()}%" }
 }
+
+// Asking for the even chance changes no chance, no range and no verdict.
+pub proof fn even_chance_only_adds(plain: Report, asked: Report, choice: Choice) {
+  require not plain.shows_even_chance, asked.shows_even_chance
+  require identical(asked.choices, plain.choices)
+  require asked.confidence == plain.confidence, asked.start == plain.start
+
+  claim every month in 1..=plain.horizon() { asked.monthly_row(month) == plain.monthly_row(month) }
+  claim asked.verdict() == plain.verdict()
+
+  // All that was said of a list's wait is still said, and its row keeps each of its cells.
+  claim if plain.wait_in_words(choice.curve) returns lines {
+    if asked.wait_in_words(choice.curve) returns longer { longer.starts_with(lines) }
+  }
+
+  claim if plain.comparison_row(choice) returns row {
+    if asked.comparison_row(choice) returns wider {
+      wider[..2] == row[..2] and wider[3..] == row[2..]
+    }
+  }
+}

@@ -962,3 +962,26 @@ test "the even-chance month allows for changes and promotions" with scenarios {
     ])) == CommandResult { stdout }
   })
 }
+
+test "Riverside has an even chance by month 18, and Old Town no date, as README.md shows"
+    with scenarios {
+  middle = """
+      There's an even chance or better by the end of month 18 (Jul 2028).
+
+    Old Town
+      Position 3 in band General, with 3 people ahead.
+      No date can be given with 90% confidence.
+      The chance of an offer within 36 months is 64%.
+
+    The lists compared
+
+    List       Ahead today  Even chance by       90% chance by        Offer within 36 months
+    Riverside           19  month 18 (Jul 2028)  month 24 (Jan 2029)                   99.8%
+    Old Town             3  no date              no date                               64.0%
+    """
+
+  with_tool(() => {
+    stdout = run_command("- --months 36 --start 2027-02 --even-chance", input: example).stdout
+    expect stdout.contains("\n{middle}\n\n")
+  })
+}

@@ -15,6 +15,8 @@ proof fn same_months_before(
   if first > last { return }
   same_months_before(changed, list, at, first + 1, last)
   prove identical(changed.in_force(first), list.in_force(first))
+
+  // The same changes are in force, so each band has the same arrivals.
   same_arrivals_by_band(
     changed,
     list,

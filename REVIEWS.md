@@ -67,3 +67,73 @@ Each of these follows README.md or NOTES.md, but could hurt a user.
    household with nobody ahead, no withdrawals or declines, urgent arrivals of `{"0": 50, "1": 50}` and
    vacancies of `{"0": 80, "1": 20}`. Its chance creeps up toward 25%. `--months 1200` takes 2 s, 3000 takes
    121 s, and 12000 was stopped after 400 s, all with no warning. Few users would look that far ahead.
+
+## 2027-01-09, at 0fe1c43
+
+A second look at the same code, where the review above didn't go. One bug, which is again about time. No
+wrong figure or date was found, and no panic.
+
+### What was tried
+- 30,000 generated files of up to four lists, half of them with a value swapped, dropped or repeated, under
+  varied options. A separate reader of README.md's and NOTES.md's rules refused the same 19,701, once it
+  allowed a percentage in quotes, as the program does. Each of the other 10,299 reports was rebuilt from its
+  own monthly figures, and matched to the byte. Taking away a promotion never raised a figure.
+- 65,000 generated lists with round odds, new blocks and up to 450 ahead, for five years, to look for panics
+  and slow runs. Eight took over 8 s, and three of those were stopped at 20 s. All eight had an even chance
+  of a big block, which is question 2 above.
+- About 25 timed runs: many promotions on short lists, hundreds of homes a month, a yearly purge of the
+  list, nearly everyone declining, 300 lists in a file, and 1,200 changes to one list.
+- A named pipe, a writer and a reader that stall for 35 s, closed input and output, odd file names, other
+  spellings of the options, huge exponents, and a month nested a million deep. Each was read rightly or
+  refused with a message.
+
+### Bug: a list with eight people ahead takes minutes, with no warning, if it has many promotions
+
+    {"lists": [{"name": "Town", "band": "H", "position": 2,
+      "bands": [
+        {"name": "A", "waiting": 1, "arrivals": {"0": 95, "1": 5}},
+        {"name": "B", "waiting": 1, "arrivals": {"0": 95, "1": 5}},
+        {"name": "C", "waiting": 1, "arrivals": {"0": 95, "1": 5}},
+        {"name": "D", "waiting": 1, "arrivals": {"0": 95, "1": 5}},
+        {"name": "E", "waiting": 1, "arrivals": {"0": 95, "1": 5}},
+        {"name": "F", "waiting": 1, "arrivals": {"0": 95, "1": 5}},
+        {"name": "G", "waiting": 1, "arrivals": {"0": 95, "1": 5}},
+        {"name": "H", "waiting": 85}],
+      "vacancies": {"0": 50, "1": 50}, "withdrawal_percent": 1.5, "decline_percent": 20,
+      "promotions": [
+        {"after_months": 6, "to": "G", "passes": "lower_bands"},
+        {"after_months": 12, "to": "F", "passes": "lower_bands"},
+        {"after_months": 18, "to": "E", "passes": "lower_bands"},
+        {"after_months": 24, "to": "D", "passes": "lower_bands"},
+        {"after_months": 30, "to": "C", "passes": "lower_bands"},
+        {"after_months": 36, "to": "B", "passes": "lower_bands"},
+        {"after_months": 42, "to": "A", "passes": "lower_bands"}]}]}
+
+- **Input:** that file, with no options. It's a small list that's ranked by points, where the household
+  earns one every six months. Every promotion is within the horizon, so this isn't the bug above.
+- **Right answer:** the report in seconds, with a wait of 13 to 29 months. README.md says that promotions
+  multiply the work "if many people also stay ahead", and here there are eight. A separate model in floats,
+  with a lower and an upper bound on each chance, settles the same 60 figures in 4 s and 30 MB.
+- **What it did:** it printed the right report after 99 s, and used 830 MB. Standard error was empty.
+- **It gets worse quickly.** With two more such bands and promotions, after 48 and 54 months, there are ten
+  people ahead. That was stopped after 400 s, at 6.5 GB, with no report and no warning.
+
+Those two runs had the machine to themselves. This also bears on question 1 above: a warning that goes by
+the number of people ahead would miss these lists, even if its 500 were lowered to ten.
+
+### For the owner to decide
+These carry on from the four above. Each follows README.md or NOTES.md, but could mislead a user.
+
+5. **Should a promotion take a date, as a change does?** Changes have dates "so that a saved file stays
+   usable", but `after_months` counts from the coming month on every run. Run Riverside with
+   `--start 2027-02`, and its promotion is due in Feb 2028. Run the saved file with `--start 2028-02`, and it
+   has slipped to Feb 2029. The summary still says "after 12 months", and gives a wait of 13 to 24 months,
+   where `"after_months": 0` gives 5 to 13. README.md doesn't say to count it down by hand.
+6. **Should the verdict set names apart when a name has "and" in it?** Take lists named `North`, `South`
+   and `North and South`, each with nobody ahead. Give the first two a 50% chance of a home each month and
+   the third 20%, and the verdict seems to name the slowest list, which takes 11 months to their 4:
+
+       Quickest to reach 90% confidence: North and South.
+
+   Swap the odds, and the line is the same. A tie of two real boroughs reads "Barking and Dagenham and
+   Hammersmith and Fulham". The table above the verdict is right in each case.

@@ -985,3 +985,120 @@ test "Riverside has an even chance by month 18, and Old Town no date, as README.
     expect stdout.contains("\n{middle}\n\n")
   })
 }
+
+// A busy list, with as many waiting in each band above the household's, which is the last.
+fn busy(above: List<Text>, waiting: Int, own: Str, position: Int, rest: Str) -> Text {
+  arrivals = `{"0": 40, "1": 40, "2": 20}`
+  bands = above.map(name => band(name, waiting, arrivals)) + [band(own, position + 50)]
+  """
+    \{"name": "Town", "bands": [{bands.join(", ")}], "band": "{own}", "position": {position},
+    "vacancies": \{"2": 20, "4": 40, "6": 30, "8": 10},
+    "withdrawal_percent": 1.5, "decline_percent": 20, {rest}}
+    """
+}
+
+// Returns the JSON field for some promotions to the back of a band.
+fn moving_up(moves: List<(Int, Text)>) -> Text {
+  promotions = moves.map(((after_months, to)) => promotion(after_months, to, :lower_bands))
+  "\"promotions\": [{promotions.join(", ")}]"
+}
+
+test "promotions after five and ten years don't hold up a five-year report" with scenarios {
+  list = busy(["A", "B"], 150, "C", 200, moving_up([(60, "B"), (120, "A")]))
+  rows = List.filled_by(60, at => "{at + 1}".pad_start(5) + "  0.0%")
+  stdout = """
+    Chance of an offer by the end of each month, rounded down
+
+    Month  Town
+    {rows.join("\n")}
+
+    Town
+      Position 200 in band C, with 499 people ahead.
+      Moves up to band B after 60 months, to the back of that band.
+      Moves up to band A after 120 months, to the back of that band.
+      No date can be given with 90% confidence.
+      The chance of an offer within 60 months is under 0.1%.
+
+    These chances are only as good as the odds entered. They aren't a promise.
+
+    """
+
+  with_tool(() => {
+    expect run_command("-", input: file_of([list])) == CommandResult { stdout }
+  })
+}
+
+test "nor do yearly promotions hold up a report on the first year" with scenarios {
+  promotions = moving_up([(12, "C"), (24, "B"), (36, "A")])
+  estate = `{"name": "New estate", "from": 10, "until": 12, "extra_homes": {"140": 40, "160": 60}}`
+  list = busy(["A", "B", "C"], 125, "D", 125, "{promotions}, \"changes\": [{estate}]")
+  rows = List.filled_by(11, at => "{at + 1}".pad_start(5) + "   0.0%")
+  stdout = """
+    Chance of an offer by the end of each month, rounded down
+
+    Month   Town
+    {rows.join("\n")}
+       12  99.8%
+
+    Town
+      Position 125 in band D, with 499 people ahead.
+      Moves up to band C after 12 months, to the back of that band.
+      Moves up to band B after 24 months, to the back of that band.
+      Moves up to band A after 36 months, to the back of that band.
+      Allows for New estate from month 10 to month 12.
+      Plan for a wait of 12 months, though it could be longer.
+      The chance of an offer by the end of month 12 is 99.8%.
+      The chance of one before month 12 is under 10%.
+
+    These chances are only as good as the odds entered. They aren't a promise.
+
+    """
+
+  with_tool(() => {
+    expect run_command("- --months 12", input: file_of([list])) == CommandResult { stdout }
+  })
+}
+
+test "a promotion that starts in the horizon's last month alters that month" with scenarios {
+  promotions = moving_up([(3, "B"), (4, "A")])
+  arrivals = `{"0": 75, "1": 25}`
+  list = """
+    \{"name": "Town", "band": "C", "position": 2,
+    "bands": [{band("A", 1, arrivals)}, {band("B", 1, arrivals)}, {band("C", 10)}],
+    "vacancies": \{"0": 20, "1": 50, "2": 30},
+    "withdrawal_percent": 0, "decline_percent": 20, {promotions}}
+    """
+
+  stdout = """
+    Chance of an offer by the end of each month, rounded down
+
+    Month   Town
+        1   1.1%
+        2   7.9%
+        3  22.4%
+        4  52.7%
+
+    Town
+      Position 2 in band C, with 3 people ahead.
+      Moves up to band B after 3 months, to the back of that band.
+      Moves up to band A after 4 months, to the back of that band.
+      No date can be given with 90% confidence.
+      The chance of an offer within 4 months is 52.7%.
+
+    These chances are only as good as the odds entered. They aren't a promise.
+
+    """
+
+  with_tool(() => {
+    expect run_command("- --months 4", input: file_of([list])) == CommandResult { stdout }
+  })
+}
+
+test "a promotion after the horizon is still checked for mistakes" with scenarios {
+  list = busy(["A", "B"], 1, "C", 1, moving_up([(60, "A"), (120, "B")]))
+  problem = "each has to be to a more urgent band, and later than the one before"
+  with_tool(() => {
+    expect run_command("- --months 12", input: file_of([list]))
+      == CommandResult { exit_code: 1, stderr: "waitodds: lists[0].promotions: {problem}\n" }
+  })
+}

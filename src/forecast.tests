@@ -1,3 +1,4 @@
+import runtime
 import ./housing { Band, Change, Passes, Promotion }
 import ./model
 import ./odds { Odds, Outcome, Percent }
@@ -499,4 +500,41 @@ test "agrees with the model on the longest small list, when no odds are round" {
   block = new_homes(3, 4, either(2, :awkward, 0))
   list = HousingList { ..small.build(), changes: [block, block] }
   expect forecast(list, 4).chances == model.chances(list, 4)
+}
+
+// Returns a list's figures, and the steps that it took to work them out.
+fn with_steps(list: HousingList, horizon: Horizon) -> (List<Chance>, Int) {
+  before = steps_so_far()
+  figures = forecast(list, horizon).chances
+  (figures, steps_so_far() - before)
+}
+
+fn steps_so_far() -> Int {
+  runtime.read(:test_steps) else panic("a test counts its steps")
+}
+
+type Soon = Int where 1 <= it <= 8
+
+test "whatever starts after the horizon alters no figure, and adds next to no work" (
+  long: LongList,
+  passes: [Passes; 2],
+  changes: SmallChanges,
+  horizon: Soon,
+) {
+  set_time_limit(120s)
+  var list = HousingList { ..long.build(), changes: changes.build() }
+  for at in 0..list.promotions.size { list.promotions[at].passes = passes[at] }
+  without = HousingList {
+    ..list,
+    promotions: list.promotions.filter(promotion => promotion.after_months + 1 <= horizon),
+    changes: list.changes.filter(change => change.from <= horizon),
+  }
+
+  (figures, steps) = with_steps(list, horizon)
+  (needed_figures, needed_steps) = with_steps(without, horizon)
+  expect figures == needed_figures
+
+  // Passing over one may take some steps in each month, but no more for a longer queue.
+  late = list.promotions.size + list.changes.size - without.promotions.size - without.changes.size
+  expect steps <= needed_steps + 1000 * late * horizon
 }

@@ -23,6 +23,7 @@
 9. Extra homes never make my chances worse.
 10. Any even-chance month that I'm given is the first in which my chance reaches 50%.
 11. `--even-chance` changes no chance, no range and no verdict.
+12. A promotion never alters my chance for any month before it starts.
 
 ## Other rules
 - Each promotion says whom it passes, by one of README.md's three policies. Someone who was in the

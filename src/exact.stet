@@ -1,9 +1,9 @@
 // What "the exact chance of an offer" means. This is the definition that the forecast is proved
 // against, so read it to see what that proof says. None of it runs, and it shares no code with the
 // forecast: it lists every way that the months could go, one person's choice at a time.
-part proofs/bets, proofs/extra_homes, proofs/fairness, proofs/later_changes
+part proofs/bets, proofs/extra_homes, proofs/fairness, proofs/later_changes, proofs/later_promotions
 
-import ./housing { Change, HousingList }
+import ./housing { Change, Cohort, HousingList, Promotion }
 import ./odds { Odds, Outcome, Percent }
 
 // All the ways that things could go from some point on.
@@ -67,6 +67,31 @@ pub proof fn a_change_alters_nothing_sooner(
   claim figure(changed, month) == figure(list, month)
 
   same_months_before(changed, list, at, 1, month)
+}
+
+// A promotion never alters the chance for any month before it starts.
+pub proof fn a_promotion_alters_nothing_sooner(
+  promoted: HousingList,
+  list: HousingList,
+  month: Int,
+) {
+  require lacks_later_promotions(list, promoted, month)
+  claim figure(promoted, month) == figure(list, month)
+
+  same_futures(promoted, list, month)
+}
+
+// True if a list is the promoted one, but without some last promotions that start after a month.
+pub spec fn lacks_later_promotions(list: HousingList, promoted: HousingList, month: Int) -> Bool {
+  kept = list.promotions.size
+  (list.band, list.position, list.bands) == (promoted.band, promoted.position, promoted.bands)
+    and (list.vacancies, list.withdrawal, list.decline)
+      == (promoted.vacancies, promoted.withdrawal, promoted.decline)
+    and identical(list.changes, promoted.changes)
+    and kept <= promoted.promotions.size
+    and every at, promotion in promoted.promotions {
+      if at < kept { promotion == list.promotions[at] } else { promotion.after_months >= month }
+    }
 }
 
 // Extra homes never make the chances worse.

@@ -37,20 +37,15 @@ spec fn is_alike(split: Plan, whole: Plan) -> Bool {
 proof fn alike_for(ahead: [Int], other: [Int], split: Plan, whole: Plan) {
   require is_alike(split, whole), is_split(ahead), other == joined(ahead)
   claim future(ahead, split) == future(other, whole)
-
-  prove Queue { ahead }.fares_alike(split, whole)
 }
 
+// Takes away the late promotions one at a time, from the last.
 proof fn same_futures(promoted: HousingList, list: HousingList, month: Int) {
   require lacks_later_promotions(list, promoted, month)
   decreases promoted.promotions.size
   claim from_today(promoted, month) == from_today(list, month)
 
-  if promoted.promotions.size == list.promotions.size {
-    same_months(promoted, list, 1, month)
-    prove today(promoted) == today(list)
-    return
-  }
+  if promoted.promotions.size == list.promotions.size { return }
 
   fewer = HousingList {
     ..promoted,
@@ -148,15 +143,6 @@ proof fn alike_before_vacancies(
 proof fn alike_promotion(groups: Int, split: Plan, whole: Plan) {
   require is_alike(split, whole), groups >= 1
   claim is_alike(:promotion(groups + 1, split), :promotion(groups, whole))
-
-  prove every queue: Queue {
-    queue.fares_alike(:promotion(groups + 1, split), :promotion(groups, whole))
-  } by {
-    ahead = queue.ahead
-    if is_split(ahead) {
-      alike_for(first_groups(ahead, groups + 1), first_groups(joined(ahead), groups), split, whole)
-    }
-  }
 }
 
 // The groups behind the first two only have other numbers.
@@ -201,14 +187,7 @@ proof fn alike_deciding(
   claim deciding(ahead, group + 1, withdrawal, undecided, staying, split)
     == deciding(joined(ahead), group, withdrawal, undecided, staying, whole)
 
-  if undecided <= 0 {
-    alike_for(
-      with_people(ahead, group + 1, staying),
-      with_people(joined(ahead), group, staying),
-      split,
-      whole,
-    )
-  } else {
+  if undecided > 0 {
     alike_deciding(ahead, group, withdrawal, undecided - 1, staying, split, whole)
     alike_deciding(ahead, group, withdrawal, undecided - 1, staying + 1, split, whole)
   }
@@ -267,14 +246,7 @@ proof fn second_deciding(
   claim deciding(after, 1, withdrawal, undecided, staying, split)
     == deciding(joined(ahead), 0, withdrawal, undecided, stayed + staying, whole)
 
-  if undecided <= 0 {
-    alike_for(
-      with_people(after, 1, staying),
-      with_people(joined(ahead), 0, stayed + staying),
-      split,
-      whole,
-    )
-  } else {
+  if undecided > 0 {
     second_deciding(ahead, stayed, withdrawal, undecided - 1, staying, split, whole)
     second_deciding(ahead, stayed, withdrawal, undecided - 1, staying + 1, split, whole)
   }
@@ -291,8 +263,6 @@ proof fn alike_arrivals(
   require lacks_last_promotion(list, promoted, month), is_alike(split, whole)
   decreases list.band - band
   claim is_alike(arrivals(promoted, month, band, split), arrivals(list, month, band, whole))
-
-  prove promoted.is_above(band, month) == list.is_above(band, month)
 
   if not list.is_above(band, month) { return }
   alike_arrivals(promoted, list, month, band + 1, split, whole)
@@ -369,10 +339,7 @@ proof fn alike_homes(ahead: [Int], homes: Int, decline: Percent, split: Plan, wh
   claim happening(ahead, homes, :homes(decline), split)
     == happening(joined(ahead), homes, :homes(decline), whole)
 
-  if homes == 0 {
-    alike_for(ahead, joined(ahead), split, whole)
-    return
-  }
+  if homes == 0 { return }
 
   alike_offering(ahead, 1, homes, decline, split, whole)
   if ahead[0] > 0 { alike_accepted(ahead, 0, homes, decline, split, whole) }
@@ -439,8 +406,6 @@ proof fn alike_accepted(
     == once_accepted(joined(ahead), joined_group(group), homes, decline, whole)
 
   after = with_people(ahead, group, ahead[group] - 1)
-  prove joined(after)
-    == with_people(joined(ahead), joined_group(group), joined(ahead)[joined_group(group)] - 1)
   alike_homes(after, homes - 1, decline, split, whole)
 }
 

@@ -31,9 +31,17 @@ pub fn forecast(list: HousingList, horizon: Horizon, first_places: Places = 18) 
     full_marks_are_certain(list, at + 1)
   }
 
+  // Each promotion multiplies the work from month 1 on, by splitting those ahead into more groups.
+  in_view = list.promoted_by(horizon)
+  prove every month in 1..=horizon {
+    exact.figure(list, month) == exact.figure(in_view, month)
+  } by {
+    exact.a_promotion_alters_nothing_sooner(list, in_view, month)
+  }
+
   var places = first_places
   loop {
-    if forecast_to_scale(list, horizon, Scale(places)) is some(curve) { return curve }
+    if forecast_to_scale(in_view, horizon, Scale(places)) is some(curve) { return curve }
     places *= 2
   }
 }

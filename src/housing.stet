@@ -214,6 +214,13 @@ pub fn HousingList.ahead_today(self) -> Ahead {
   ahead
 }
 
+// Returns the list with just the promotions that have started by a month.
+pub fn HousingList.promoted_by(self, month: Int) -> HousingList {
+  started =
+    @promotions.find_where(promotion => promotion.after_months >= month) else @promotions.size
+  HousingList { ..self, promotions: @promotions[..started] }
+}
+
 // Returns true if the caseworker should be told that a forecast may take minutes.
 pub fn HousingList.is_large(self) -> Bool {
   overtakes = @promotions.any(promotion => promotion.passes is not :nobody)

@@ -24,6 +24,7 @@
 10. Any even-chance month that I'm given is the first in which my chance reaches 50%.
 11. `--even-chance` changes no chance, no range and no verdict.
 12. A promotion never alters my chance for any month before it starts.
+13. Being told that the program is still working changes nothing in my report.
 
 ## Other rules
 - Each promotion says whom it passes, by one of README.md's three policies. Someone who was in the
@@ -42,7 +43,9 @@
 - The horizon is at most 12,000 months.
 - A list that's within the limits may take minutes. If README.md counts it as large, the caseworker is
   told so on standard error, whatever the horizon. A file that's refused gets no such warning.
-- The limits and that warning go by the household's band today, even if a promotion is due at once.
+- If the system refuses the thread that keeps time, the report is made without the "still working" line.
+- The limits and the large-list warning go by the household's band today, even if a promotion is due
+  at once.
 - The comparison gives the first month that reaches the confidence and not a range, since the chance of
   an offer inside a range can be lower than that. Each list's own summary keeps its range.
 - The household itself never withdraws, and its first offer counts whether or not it accepts.

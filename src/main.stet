@@ -7,6 +7,7 @@ import ./exact
 import ./forecast { Horizon }
 import ./housing { HousingList }
 import ./input
+import ./notice
 import ./report { Choice, Report }
 
 // No forecast starts until the whole file is known to be within the limits.
@@ -15,6 +16,9 @@ claim before forecast.forecast(list, _) {
     lists.has(list) and every each in lists { each.is_within_limits() }
   }
 }
+
+// None is made outside the call that watches for a slow run.
+claim before forecast.forecast(_, _) inside notice.if_slow { true }
 
 // Prints the chance of a housing offer by each month, for each list in a JSON file.
 data Options {
@@ -76,7 +80,14 @@ fn run(options: Options) {
     if list.is_large() { warn_of(list) }
   }
 
-  choices = lists.map(list => Choice { list, curve: forecast.forecast(list, options.months) })
+  notice.if_slow(
+    is_wanted: not lists.any(list => list.is_large()),
+    work: () => lists.map(list => Choice { list, curve: forecast.forecast(list, options.months) }),
+    then: choices => print_report(choices, options),
+  )
+}
+
+fn print_report(take choices: List<Choice>, options: Options) {
   text = Report {
     choices,
     confidence: options.confidence,

@@ -1102,3 +1102,79 @@ test "a promotion after the horizon is still checked for mistakes" with scenario
       == CommandResult { exit_code: 1, stderr: "waitodds: lists[0].promotions: {problem}\n" }
   })
 }
+
+// A list with one last chance of a home, in month 1.
+fn closing(name: Str, odds: Str) -> Text {
+  last_home = "\{\"name\": \"Last home\", \"from\": 1, \"until\": 1, \"extra_homes\": {odds}}"
+  general(name, `{"0": 100}`, changes: last_home)
+}
+
+test "a list that reaches 50% but not the confidence is told apart from one that doesn't"
+    with scenarios {
+  lists = file_of([
+    closing("Near", `{"0": 20, "1": 80}`),
+    general("Far", `{"0": 80, "1": 20}`),
+    closing("Half", `{"0": 50, "1": 50}`),
+    closing("Just under", `{"0": 50.0001, "1": 49.9999}`),
+  ])
+
+  stdout = """
+    Chance of an offer by the end of each month, rounded down
+
+    Month   Near    Far   Half  Just under
+        1  80.0%  20.0%  50.0%       49.9%
+        2  80.0%  36.0%  50.0%       49.9%
+        3  80.0%  48.8%  50.0%       49.9%
+        4  80.0%  59.0%  50.0%       49.9%
+        5  80.0%  67.2%  50.0%       49.9%
+        6  80.0%  73.7%  50.0%       49.9%
+        7  80.0%  79.0%  50.0%       49.9%
+        8  80.0%  83.2%  50.0%       49.9%
+        9  80.0%  86.5%  50.0%       49.9%
+       10  80.0%  89.2%  50.0%       49.9%
+       11  80.0%  91.4%  50.0%       49.9%
+       12  80.0%  93.1%  50.0%       49.9%
+
+    Near
+      Position 1 in band General, with 0 people ahead.
+      Allows for Last home in month 1.
+      No date can be given with 90% confidence.
+      The chance of an offer within 12 months is 80%.
+
+    Far
+      Position 1 in band General, with 0 people ahead.
+      Plan for a wait of 1 to 11 months, though it could be longer.
+      The chance of an offer by the end of month 11 is 91.4%.
+      There's an even chance or better by the end of month 4.
+
+    Half
+      Position 1 in band General, with 0 people ahead.
+      Allows for Last home in month 1.
+      No date can be given with 90% confidence.
+      The chance of an offer within 12 months is 50%.
+
+    Just under
+      Position 1 in band General, with 0 people ahead.
+      Allows for Last home in month 1.
+      No date can be given with 90% confidence.
+      The chance of an offer within 12 months is 49.9%.
+
+    The lists compared
+
+    List        Ahead today  Even chance by    90% chance by  Offer within 12 months
+    Near                  0  reached, no date  no date                         80.0%
+    Far                   0  month 4           month 11                        93.1%
+    Half                  0  reached, no date  no date                         50.0%
+    Just under            0  no date           no date                         49.9%
+
+    Quickest to reach 90% confidence: Far.
+    In some months the chance is better on Near and Half and Just under, as the first table shows.
+
+    These chances are only as good as the odds entered. They aren't a promise.
+
+    """
+
+  with_tool(() => {
+    expect run_command("- --months 12 --even-chance", input: lists) == CommandResult { stdout }
+  })
+}

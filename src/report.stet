@@ -218,11 +218,15 @@ fn Report.comparison_row(self, choice: Choice) -> List<Text> {
     if chance >= @confidence and is_first { result[result.size - 2] == "month {@label(at + 1)}" }
   }
 
+  // A list with an even chance never reads like one without.
+  spec has_even_chance = any chance in choice.curve.chances { chance >= 50 }
+  claim if @shows_even_chance { (result[2] == "no date") == not has_even_chance }
+
   // Its even-chance month is the first that reaches 50%. If it falls short, it gets no date here
   // either.
-  claim if @shows_even_chance {
-    if @falls_short(choice.curve) or every chance in choice.curve.chances { chance < 50 } {
-      result[2] == "no date"
+  claim if @shows_even_chance and has_even_chance {
+    if @falls_short(choice.curve) {
+      result[2] == "reached, no date"
     } else {
       every at, chance in choice.curve.chances {
         is_first = every earlier in choice.curve.chances[..at] { earlier < 50 }

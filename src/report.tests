@@ -193,7 +193,7 @@ test "the even chance adds a line and a column to a report, and changes nothing 
       expected[2 + at].add("\n  There's an even chance or better by the end of month {month}.")
       column.push("month {month}")
     } else {
-      column.push("no date")
+      column.push(if chances[3] >= 50 { "reached, no date" } else { "no date" })
     }
   }
 

@@ -1,11 +1,5 @@
 # Notes
 
-## Open questions
-- Should a list that reaches 50%, but not the confidence, get an even-chance month? The ticket for
-  `--even-chance` would give it one, but SPEC.md and rule 3 say that it gets no date, and the ticket
-  doesn't mention them. So it gets none, like Old Town in README.md, at 64%. Giving it one needs an
-  exception in SPEC.md and rule 3.
-
 ## Rules that must always hold
 1. Someone who joins my band after me never moves ahead of me.
 2. My chance of having had an offer never falls from one month to the next.

@@ -977,7 +977,7 @@ test "Riverside has an even chance by month 18, and Old Town no date, as README.
 
     List       Ahead today  Even chance by       90% chance by        Offer within 36 months
     Riverside           19  month 18 (Jul 2028)  month 24 (Jan 2029)                   99.8%
-    Old Town             3  no date              no date                               64.0%
+    Old Town             3  reached, no date     no date                               64.0%
     """
 
   with_tool(() => {

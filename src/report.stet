@@ -242,10 +242,16 @@ fn Report.comparison_row(self, choice: Choice) -> List<Text> {
   ahead = choice.list.ahead_today().sum()
   var row: List<Text> = [choice.list.name, "{ahead}", date, "{choice.curve.by_horizon()}%"]
   if @shows_even_chance {
-    row.insert(even_chance_column, @date_cell(choice.curve.even_chance_month(@confidence)))
+    row.insert(even_chance_column, @even_chance_cell(choice.curve))
   }
 
   row
+}
+
+fn Report.even_chance_cell(self, chances: Curve) -> Text {
+  month = chances.even_chance_month(@confidence)
+  if month is none and chances.month_reaching(50) is not none { return "reached, no date" }
+  @date_cell(month)
 }
 
 fn Report.date_cell(self, month: Int?) -> Text {

@@ -1178,3 +1178,135 @@ test "a list that reaches 50% but not the confidence is told apart from one that
     expect run_command("- --months 12 --even-chance", input: lists) == CommandResult { stdout }
   })
 }
+
+test "a tie of North and South doesn't read as the list named North and South" with scenarios {
+  lists = file_of([
+    general("North", `{"0": 50, "1": 50}`),
+    general("South", `{"0": 50, "1": 50}`),
+    general("North and South", `{"0": 80, "1": 20}`),
+  ])
+
+  stdout = """
+    Chance of an offer by the end of each month, rounded down
+
+    Month  North  South  North and South
+        1  50.0%  50.0%            20.0%
+        2  75.0%  75.0%            36.0%
+        3  87.5%  87.5%            48.8%
+        4  93.7%  93.7%            59.0%
+
+    North
+      Position 1 in band General, with 0 people ahead.
+      Plan for a wait of 1 to 4 months, though it could be longer.
+      The chance of an offer by the end of month 4 is 93.7%.
+
+    South
+      Position 1 in band General, with 0 people ahead.
+      Plan for a wait of 1 to 4 months, though it could be longer.
+      The chance of an offer by the end of month 4 is 93.7%.
+
+    North and South
+      Position 1 in band General, with 0 people ahead.
+      No date can be given with 90% confidence.
+      The chance of an offer within 4 months is 59%.
+
+    The lists compared
+
+    List             Ahead today  90% chance by  Offer within 4 months
+    North                      0  month 4                        93.7%
+    South                      0  month 4                        93.7%
+    North and South            0  no date                        59.0%
+
+    Quickest to reach 90% confidence: "North" and "South".
+
+    These chances are only as good as the odds entered. They aren't a promise.
+
+    """
+
+  with_tool(() => {
+    expect run_command("- --months 4", input: lists) == CommandResult { stdout }
+  })
+}
+
+test "every line under the comparison has those quotes, whatever the capitals" with scenarios {
+  lists = file_of([
+    general("Barking AND Dagenham", `{"0": 80, "1": 20}`),
+    closing("Hackney", `{"0": 60, "1": 40}`),
+  ])
+
+  stdout = """
+    Chance of an offer by the end of each month, rounded down
+
+    Month  Barking AND Dagenham  Hackney
+        1                 20.0%    40.0%
+        2                 36.0%    40.0%
+        3                 48.8%    40.0%
+        4                 59.0%    40.0%
+
+    Barking AND Dagenham
+      Position 1 in band General, with 0 people ahead.
+      No date can be given with 90% confidence.
+      The chance of an offer within 4 months is 59%.
+
+    Hackney
+      Position 1 in band General, with 0 people ahead.
+      Allows for Last home in month 1.
+      No date can be given with 90% confidence.
+      The chance of an offer within 4 months is 40%.
+
+    The lists compared
+
+    List                  Ahead today  90% chance by  Offer within 4 months
+    Barking AND Dagenham            0  no date                        59.0%
+    Hackney                         0  no date                        40.0%
+
+    No list reaches 90% confidence within 4 months.
+    Best chance in that time: "Barking AND Dagenham".
+    In some months the chance is better on "Hackney", as the first table shows.
+
+    These chances are only as good as the odds entered. They aren't a promise.
+
+    """
+
+  with_tool(() => {
+    expect run_command("- --months 4", input: lists) == CommandResult { stdout }
+  })
+}
+
+test "Sandwell and Andover get no quotes" with scenarios {
+  lists = file_of(["Sandwell", "Andover"].map(name => general(name, `{"0": 50, "1": 50}`)))
+  stdout = """
+    Chance of an offer by the end of each month, rounded down
+
+    Month  Sandwell  Andover
+        1     50.0%    50.0%
+        2     75.0%    75.0%
+        3     87.5%    87.5%
+        4     93.7%    93.7%
+
+    Sandwell
+      Position 1 in band General, with 0 people ahead.
+      Plan for a wait of 1 to 4 months, though it could be longer.
+      The chance of an offer by the end of month 4 is 93.7%.
+
+    Andover
+      Position 1 in band General, with 0 people ahead.
+      Plan for a wait of 1 to 4 months, though it could be longer.
+      The chance of an offer by the end of month 4 is 93.7%.
+
+    The lists compared
+
+    List      Ahead today  90% chance by  Offer within 4 months
+    Sandwell            0  month 4                        93.7%
+    Andover             0  month 4                        93.7%
+
+    Quickest to reach 90% confidence: Sandwell and Andover.
+
+    These chances are only as good as the odds entered. They aren't a promise.
+
+    """
+
+  with_tool(() => {
+    expect run_command("- --months 4", input: lists) == CommandResult { stdout }
+  })
+}

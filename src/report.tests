@@ -240,3 +240,58 @@ test "a list that falls short is told its changes' months, and no date for an of
     "  The chance of an offer within 3 months is 50%.",
   ]
 }
+
+table Word | written: Str       | reads_as_and: Bool {
+  north    | "North"            | false
+  lower    | "and"              | true
+  capital  | "And"              | true
+  mixed    | "aND"              | true
+  pasted   | "a\u{ad}nd"        | true
+  sandwell | "Sandwell"         | false
+  andover  | "Andover"          | false
+  upland   | "Upland"           | false
+  joined   | "Hill-and-Dale"    | false
+  odd      | `"St John's\Côte"` | false
+}
+
+table Gap  | written: Str {
+  space    | " "
+  two      | "  "
+  no_break | "\u{a0}"
+}
+
+type Words = List<Word> where 1 <= it.size <= 3
+
+test "names in the verdict are quoted just when some list's name has the word and" (
+  levels: FewCurves,
+  target: Target,
+  words: [Words; 3],
+  gap: Gap,
+) {
+  curves = levels.map(four => four.map(level => level.chance).sorted())
+  names = words.map(name => name.map(word => word.written).join(gap.written))
+  numbered = Report {
+    choices: List.filled_by(curves.size, at => choice("#{at}", curves[at])),
+    confidence: target.chance,
+  }
+
+  var named = copy numbered, expected = numbered.verdict()
+  quote = if words[..curves.size].any(name => name.any(word => word.reads_as_and)) {
+    `"`
+  } else {
+    ""
+  }
+
+  for at in 0..curves.size {
+    named.choices[at].list.name = names[at]
+    expected = expected.replace("#{at}", "{quote}{names[at]}{quote}")
+  }
+
+  expect named.verdict() == expected
+
+  // The tables and the summaries have each name just as it's written.
+  for at, each_choice in named.choices {
+    expect named.summary(each_choice).lines()[0] == names[at]
+    expect named.comparison_row(each_choice)[0] == names[at]
+  }
+}

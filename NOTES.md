@@ -47,6 +47,8 @@
 - With a confidence of 10% or less, the range is a single month.
 - If no list reaches the confidence, the comparison names the best chance by the horizon. Lists are
   compared by their printed figures, and a tie names them all.
+- A name has the word "and" if it looks that way: any kind of space separates its words, and invisible
+  characters are ignored. A double quote inside a name is printed as it is.
 - Each list is forecast alone. There's no combined chance for being on several at once.
 - Unknown fields are refused. Two lists, or two bands or two changes of one list, can't share a name,
   even in different capitals, spacing or invisible characters.

@@ -13,7 +13,7 @@ fn is_name(text: Str) -> Bool {
 }
 
 // Returns a name's words with one space between them, and without characters that print as nothing.
-fn as_seen(text: Str) -> Text {
+pub fn as_seen(text: Str) -> Text {
   visible = Text.from_chars(text.char_list().filter(char => not unicode.is_default_ignorable(char)))
   unicode.words(visible).join(" ")
 }

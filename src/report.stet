@@ -4,6 +4,7 @@ import unicode
 import ./compare
 import ./curve { Chance, Confidence, Curve, Range }
 import ./housing { Change, HousingList, Passes }
+import ./input
 
 // A list that the household could choose, and its chances there.
 pub data Choice { list: HousingList, curve: Curve }
@@ -306,9 +307,13 @@ fn Report.rivals(self, curves: [Curve], leaders: [Int]) -> Text {
   "In some months the chance is better on {@names(better)}, as the first table shows.\n"
 }
 
+// Even a list that isn't named here brings quotes, since two that are could read as its name.
 fn Report.names(self, indexes: [Int]) -> Text {
-  indexes.map(at => @choices[at].list.name).join(" and ")
+  quote = if @choices.any(choice => has_word_and(choice.list.name)) { `"` } else { "" }
+  indexes.map(at => "{quote}{@choices[at].list.name}{quote}").join(" and ")
 }
+
+fn has_word_and(name: Str) -> Bool { input.as_seen(name).lower_ascii().words().has("and") }
 
 fn span(range: Range) -> Text {
   if range.first == range.last {

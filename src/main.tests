@@ -1310,3 +1310,26 @@ test "Sandwell and Andover get no quotes" with scenarios {
     expect run_command("- --months 4", input: lists) == CommandResult { stdout }
   })
 }
+
+test "both ends of a long range have commas, and a month's own number has none" with scenarios {
+  lists = file_of([general("Town", `{"0": 99.99, "1": 0.01}`)])
+  ending = """
+     1076  10.2%
+
+    Town
+      Position 1 in band General, with 0 people ahead.
+      With luck the wait is 1,054 to 1,076 months, but it's likely to be longer.
+      The chance of an offer by the end of month 1076 is 10.2%.
+      The chance of one before month 1054 is under 10%.
+
+    These chances are only as good as the odds entered. They aren't a promise.
+
+    """
+
+  with_tool(() => {
+    result = run_command("- --months 1076 --confidence 10.2", input: lists)
+    expect result.exit_code == 0 and result.stderr == ""
+    expect result.stdout.contains("\n 1053   9.9%\n 1054  10.0%\n")
+    expect result.stdout.last_bytes(ending.size) == ending
+  })
+}

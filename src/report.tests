@@ -295,3 +295,27 @@ test "names in the verdict are quoted just when some list's name has the word an
     expect named.comparison_row(each_choice)[0] == names[at]
   }
 }
+
+type Month = Int where 1 <= it <= 12_000
+
+test "every length of time has its commas, and no month's own number does" (
+  three: [Month; 3],
+  target: Target,
+  after_months: Month,
+) {
+  [first, last, horizon] = three.sorted() else panic("there are three")
+  chances = List<Chance>.filled(first - 1, 0)
+    + List<Chance>.filled(last - first, 10)
+    + List<Chance>.filled(horizon - last + 1, 90)
+
+  var town = choice("Town", chances)
+  town.list.promotions = [Promotion { after_months: u32(after_months), to: 0, passes: :nobody }]
+  town.list.changes = [Change { name: "Works", from: first, until: last, decline: 5 }]
+  report = Report { choices: [town, town], confidence: target.chance, shows_even_chance: true }
+  words = (report.summary(town) + report.comparison_table() + report.verdict()).words()
+    .map(word => copy word.trim_chars(punctuation))
+  for at, word in words {
+    number = word.replace(",", "").to_int() else continue
+    expect word == if words[at - 1] == "month" { "{number}" } else { number.with_commas() }
+  }
+}

@@ -44,6 +44,8 @@
   an offer inside a range can be lower than that. Each list's own summary keeps its range.
 - The household itself never withdraws, and its first offer counts whether or not it accepts.
 - Someone who declines a home keeps their place, and may be offered another in the same month.
+- A length of time has commas, as in "1,054 to 1,076 months". A month's own number, as in "month 1054",
+  has none.
 - With a confidence of 10% or less, the range is a single month.
 - If no list reaches the confidence, the comparison names the best chance by the horizon. Lists are
   compared by their printed figures, and a tie names them all.

@@ -319,7 +319,7 @@ fn span(range: Range) -> Text {
   if range.first == range.last {
     months(range.last)
   } else {
-    "{range.first} to {months(range.last)}"
+    "{range.first.with_commas()} to {months(range.last)}"
   }
 }
 

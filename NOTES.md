@@ -1,5 +1,9 @@
 # Notes
 
+## Open questions
+- Should a double quote inside a name be refused, or escaped in the verdict? It's printed as it's
+  written, so a list named `North" and "South` would still read as a tie of two others.
+
 ## Rules that must always hold
 1. Someone who joins my band after me never moves ahead of me.
 2. My chance of having had an offer never falls from one month to the next.
@@ -50,7 +54,7 @@
 - If no list reaches the confidence, the comparison names the best chance by the horizon. Lists are
   compared by their printed figures, and a tie names them all.
 - A name has the word "and" if it looks that way: any kind of space separates its words, and invisible
-  characters are ignored. A double quote inside a name is printed as it is.
+  characters are ignored.
 - Each list is forecast alone. There's no combined chance for being on several at once.
 - Unknown fields are refused. Two lists, or two bands or two changes of one list, can't share a name,
   even in different capitals, spacing or invisible characters.

@@ -1,7 +1,7 @@
 // Tells the caseworker that slow work hasn't hung.
 //
 // A forecast never waits, so a task couldn't keep time beside it. The watcher gets a thread of its
-// own, and the work stays on this one, since `cores.compute` makes a forecast half as slow again.
+// own, and the work stays on this one, since a forecast takes over 50% longer in `cores.compute`.
 import cores
 import tasks
 

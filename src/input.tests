@@ -1,6 +1,8 @@
+import ./entered { band, change, file_of, list_of, promotion }
 import ./odds { Outcome }
 import ./samples
 
+// This is written out, so that a test can replace any piece of its text.
 const town = `
   {"name": "Town", "band": "B", "position": 12,
   "bands": [{"name": "A", "waiting": 3, "arrivals": {"1": 100}}, {"name": "B", "waiting": 40}],
@@ -8,14 +10,12 @@ const town = `
   "promotions": [{"after_months": 6, "to": "A", "passes": "nobody"}]}
   `
 
-fn file_of(lists: Str) -> Text { "\{\"lists\": [{lists}]}" }
-
-fn message_for(source: Str) -> Text {
-  _ = parse(source) catch e { return "{e.place}: {e.problem}" }
+fn message_for(source: Str, start: time.YearMonth? = none) -> Text {
+  _ = parse(source, start) catch e { return "{e.place}: {e.problem}" }
   "accepted"
 }
 
-fn message_after(was: Str, now: Str) -> Text { message_for(file_of(town.replace(was, now))) }
+fn message_after(was: Str, now: Str) -> Text { message_for(file_of([town.replace(was, now)])) }
 
 test "every field reaches the list" {
   expected = HousingList {
@@ -32,7 +32,7 @@ test "every field reaches the list" {
     decline: 20,
   }
 
-  expect parse(file_of(town)) == [expected]
+  expect parse(file_of([town])) == [expected]
 }
 
 // Odds of two different counts, as they're entered and as they should be read.
@@ -74,22 +74,22 @@ test "any numbers reach the list as they were entered" (
     decline: rates.1,
   }
 
-  entered_bands = List.filled_by(3, rank => """
-    \{"name": "band {rank}", "waiting": {expected.bands[rank].waiting},
-    "arrivals": {bands[rank].1.entered()}}
-    """)
-  promotions = expected.promotions.map(promotion => """
-    \{"after_months": {promotion.after_months}, "to": "band {promotion.to}",
-    "passes": "{promotion.passes.name}"}
-    """)
-  entered = """
-    \{"name": "Town", "band": "band 2", "position": {position},
-    "bands": [{entered_bands.join(",")}], "promotions": [{promotions.join(",")}],
-    "vacancies": {vacancies.entered()},
-    "withdrawal_percent": {rates.0}, "decline_percent": {rates.1}}
-    """
+  list = list_of(
+    "Town",
+    bands: List.filled_by(3, rank => {
+      band("band {rank}", expected.bands[rank].waiting, bands[rank].1.entered())
+    }),
+    own_band: "band 2",
+    position: position,
+    vacancies: vacancies.entered(),
+    withdrawal: rates.0,
+    decline: rates.1,
+    promotions: expected.promotions.map(each => {
+      promotion(each.after_months, "band {each.to}", each.passes)
+    }),
+  )
 
-  expect read_lists(file_of(entered)) == [expected]
+  expect read_lists(file_of([list])) == [expected]
 }
 
 test "the household has to be somewhere on the list" {
@@ -167,7 +167,7 @@ test "names have to be printable and distinct" {
   expect message_after("Town", each(" ", `\u001b[2J`, `a\nb`))
     == "lists[0].name: can't be blank or have control characters"
   expect message_after(`"name": "A"`, `"name": "b"`) == `lists[0].bands: two are named "B"`
-  expect message_for(file_of("{town}, {town}")) == `lists: two are named "Town"`
+  expect message_for(file_of([town, town])) == `lists: two are named "Town"`
 }
 
 test "a zero-width space doesn't make a name, or make two names differ" {
@@ -175,7 +175,7 @@ test "a zero-width space doesn't make a name, or make two names differ" {
     == "lists[0].name: can't be blank or have control characters"
 
   pasted = town.replace("Town", `Town\u200b`)
-  expect message_for(file_of("{pasted}, {town}")) == `lists: two are named "Town"`
+  expect message_for(file_of([pasted, town])) == `lists: two are named "Town"`
 }
 
 // Characters that print as nothing: a soft hyphen, joiners, a filler, a variation selector and a
@@ -201,10 +201,10 @@ test "names count as they look, whatever spaces and unseen characters they hold"
 
   pasted = "{hidden}{gap}Ol{hidden}d{gap}{hidden}Town{hidden}"
   pasted_list = town.replace("Town", pasted)
-  expect message_for(file_of("{pasted_list}, {town.replace("Town", "Old Town")}"))
+  expect message_for(file_of([pasted_list, town.replace("Town", "Old Town")]))
     == `lists: two are named "Old Town"`
-  expect message_for(file_of("{pasted_list}, {town.replace("Town", "OldTown")}")) == "accepted"
-  expect message_for(file_of(town.replace(`"A"`, "\"{pasted}\"").replace(`"B"`, `"Old Town"`)))
+  expect message_for(file_of([pasted_list, town.replace("Town", "OldTown")])) == "accepted"
+  expect message_for(file_of([town.replace(`"A"`, "\"{pasted}\"").replace(`"B"`, `"Old Town"`)]))
     == `lists[0].bands: two are named "Old Town"`
 }
 
@@ -212,7 +212,7 @@ test "a person's details, a repeated count and an empty file are refused" {
   expect message_after(`"position"`, `"surname": "Lee", "position"`)
     .starts_with("lists[0].surname: ")
   expect message_after(`"0": 40`, `"0": 5, "0": 40`).starts_with("lists[0].vacancies")
-  expect message_for(file_of("")) == "lists: needs at least one list"
+  expect message_for(file_of([])) == "lists: needs at least one list"
   expect message_for("").starts_with("the file: must be JSON")
 }
 
@@ -222,7 +222,7 @@ test "a syntax error has its line" {
 }
 
 test "a damaged file is read or refused, without a panic" (at: u16, byte: u8?) {
-  var source = file_of(town).into_bytes()
+  var source = file_of([town]).into_bytes()
   index = Int(at) % source.size
   if byte is some(other) { source[index] = other } else { source.truncate(index) }
   _ = parse(source) catch _ {}
@@ -233,15 +233,10 @@ const february = time.YearMonth { year: 2027, month: 2 }
 // Returns a file in which the household is in B, between the bands A and C.
 fn with_changes(changes: Str) -> Text {
   three_bands = town.replace(`"waiting": 40}`, `"waiting": 40}, {"name": "C", "waiting": 7}`)
-  file_of(three_bands.replace(`"promotions"`, "\"changes\": [{changes}], \"promotions\""))
+  file_of([three_bands.replace(`"promotions"`, "\"changes\": [{changes}], \"promotions\"")])
 }
 
-fn message_for_changes(changes: Str) -> Text {
-  _ = parse(with_changes(changes), february) catch e { return "{e.place}: {e.problem}" }
-  "accepted"
-}
-
-fn change(name: Str, fields: Str) -> Text { "\{\"name\": \"{name}\", {fields}}" }
+fn message_for_changes(changes: Str) -> Text { message_for(with_changes(changes), february) }
 
 fn freeze(months: Str, name: Str = "Freeze") -> Text {
   change(name, months + `, "vacancies": {"0": 100}`)
@@ -405,8 +400,8 @@ test "one band in common is a clash, among others that aren't" {
 
 // Returns a change with one set of odds, at a place such as vacancies or arrivals.A.
 fn change_at(place: Str, months: Str, odds: Str) -> Text {
-  (field, band) = place.cut('.')
-  value = band.map(name => "\{\"{name}\": {odds}}") else odds
+  (field, band_name) = place.cut('.')
+  value = band_name.map(name => "\{\"{name}\": {odds}}") else odds
   change("Big", "{months}, \"{field}\": {value}")
 }
 

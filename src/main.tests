@@ -1,11 +1,9 @@
 import server/scenarios { CommandResult, run_command }
+import ./entered { band, change, file_of, list_of, promotion }
 import ./housing { Passes }
 
 // Second in the queue, with an even chance of a home each month.
-const town = `
-  {"lists": [{"name": "Town", "band": "B", "position": 2, "bands": [{"name": "B", "waiting": 9}],
-  "vacancies": {"0": 50, "1": 50}, "withdrawal_percent": 0, "decline_percent": 0}]}
-  `
+const town: Text = file_of([list_of("Town", [band("B", 9)], "B", 2)])
 
 fn with_tool(scene: fn()) {
   scenarios.run(main, autostart: false, files: [("town.json", town)], scene)
@@ -127,39 +125,13 @@ test "that column is headed by the confidence that was asked for" with scenarios
 }
 
 test "a mistake in the file exits with 1" with scenarios {
+  lists = file_of([list_of("Town", vacancies: `{"0": 0.5, "1": 0.5}`)])
   with_tool(() => {
-    expect run_command("-", input: town.replace("50", "0.5")) == CommandResult {
+    expect run_command("-", input: lists) == CommandResult {
       exit_code: 1,
       stderr: "waitodds: lists[0].vacancies: the percentages add up to 1, not 100\n",
     }
   })
-}
-
-// These return the JSON for a file, for one of its lists, and for a list's band or promotion.
-fn file_of(lists: List<Text>) -> Text { "\{\"lists\": [{lists.join(", ")}]}" }
-
-fn list_of(
-  name: Str,
-  bands: List<Text>,
-  own_band: Str,
-  position: Int,
-  vacancies: Str = `{"0": 50, "1": 50}`,
-  promotions: List<Text> = [],
-  changes: Str = "",
-) -> Text {
-  """
-    \{"name": "{name}", "bands": [{bands.join(", ")}], "band": "{own_band}", "position": {position},
-    "vacancies": {vacancies}, "withdrawal_percent": 0, "decline_percent": 0,
-    "promotions": [{promotions.join(", ")}], "changes": [{changes}]}
-    """
-}
-
-fn band(name: Str, waiting: Int, arrivals: Str = `{"0": 100}`) -> Text {
-  "\{\"name\": \"{name}\", \"waiting\": {waiting}, \"arrivals\": {arrivals}}"
-}
-
-fn promotion(after_months: Int, to: Str, passes: Passes) -> Text {
-  "\{\"after_months\": {after_months}, \"to\": \"{to}\", \"passes\": \"{passes.name}\"}"
 }
 
 test "a file with a number over a limit gets only its place and the limit" with scenarios {
@@ -305,20 +277,25 @@ test "a count over 500 is large, even at 0%, unless it's of arrivals behind" wit
   })
 }
 
-fn with_block(name: Str, homes: Int) -> Text {
-  list_of(name, [band("A", 1)], "A", 1, "\{\"0\": 50, \"{homes}\": 50}")
-}
-
 test "each large list is named once, as it was entered and in the file's order" with scenarios {
   name = each("Old Town", "St John's (Côte)", "x".repeat(2000))
-  lists: List<Text> = [with_block("West", 600), with_block("North", 1), with_block(name, 700)]
+  lists: List<Text> = [
+    list_of("West", vacancies: `{"0": 50, "600": 50}`),
+    list_of("North"),
+    list_of(name, vacancies: `{"0": 50, "700": 50}`),
+  ]
+
   with_tool(() => {
     expect warnings_for(lists) == warning("West") + warning(name)
   })
 }
 
 test "a file that's refused gets no warning" with scenarios {
-  lists: List<Text> = [with_block("West", 600), with_block("North", 10_001)]
+  lists: List<Text> = [
+    list_of("West", vacancies: `{"0": 50, "600": 50}`),
+    list_of("North", vacancies: `{"0": 50, "10001": 50}`),
+  ]
+
   stderr = "waitodds: lists[1].vacancies: has a count of 10001, but the limit is 10,000\n"
   with_tool(() => {
     expect run_command("-", input: file_of(lists)) == CommandResult { exit_code: 1, stderr }
@@ -495,7 +472,8 @@ test "changed arrivals go ahead only while their band is above the household's" 
     `
 
   bands: List<Text> = [band("A", 0), band("B", 0), band("C", 5)]
-  east = list_of("East", bands, "C", 1, `{"1": 100}`, [promotion(2, "B", :lower_bands)], changes)
+  promotions: List<Text> = [promotion(2, "B", :lower_bands)]
+  east = list_of("East", bands, "C", 1, `{"1": 100}`, promotions: promotions, changes: changes)
   stdout = """
     Chance of an offer by the end of each month, rounded down
 
@@ -559,8 +537,6 @@ test "a change may replace the chance of a withdrawal or a decline" with scenari
   })
 }
 
-fn north_with(changes: Str) -> Text { list_of("North", [band("A", 9)], "A", 1, changes: changes) }
-
 test "a mistake in a change gets only its place and what's wrong" with scenarios {
   clash = `
     {"name": "Slowdown", "from": 70, "vacancies": {"0": 90, "1": 10}},
@@ -575,26 +551,26 @@ test "a mistake in a change gets only its place and what's wrong" with scenarios
 
   endless = `{"name": "Mill Lane", "from": 2, "extra_homes": {"12": 100}}`
   dated = `{"name": "Freeze", "from": 1, "until": "2027-06", "vacancies": {"0": 100}}`
-  south = list_of("South", [band("A", 9)], "A", 1, changes: dated)
+  south = list_of("South", changes: dated)
   (options, lists, message) = each(
     (
       "-m 3",
-      file_of([north_with(clash)]),
+      file_of([list_of("North", changes: clash)]),
       `lists[0].changes[2]: "Slowdown" and "Freeze" both replace vacancies in the same month`,
     ),
     (
       "-m 3",
-      file_of([north_with(endless)]),
+      file_of([list_of("North", changes: endless)]),
       "lists[0].changes[0].until: is needed for extra_homes. For one month, it's the same as from",
     ),
     (
       "-m 3",
-      file_of([north_with(""), south]),
+      file_of([list_of("North"), south]),
       "lists[1].changes[0].until: is a date, so --start is needed to say which is month 1",
     ),
     (
       "-m 3 --start 2027-02",
-      file_of([north_with(too_many)]),
+      file_of([list_of("North", changes: too_many)]),
       "lists[0].changes[0].extra_homes: has a count of 10001, but the limit is 10,000",
     ),
   )
@@ -635,12 +611,8 @@ test "a list's changes are in its summary, as README.md shows" with scenarios {
   })
 }
 
-fn general(name: Str, vacancies: Str, position: Int = 1, changes: Str = "") -> Text {
-  list_of(name, [band("General", 10)], "General", position, vacancies, changes: changes)
-}
-
 test "--even-chance ends a summary with the first month that reaches 50%" with scenarios {
-  lists = file_of([general("Town", `{"0": 80, "1": 20}`)])
+  lists = file_of([list_of("Town", vacancies: `{"0": 80, "1": 20}`)])
   stdout = """
     Chance of an offer by the end of each month, rounded down
 
@@ -674,7 +646,7 @@ test "--even-chance ends a summary with the first month that reaches 50%" with s
 }
 
 test "that line is given even if the summary has named its month" with scenarios {
-  lists = file_of([general("Town", `{"0": 70, "1": 30}`)])
+  lists = file_of([list_of("Town", vacancies: `{"0": 70, "1": 30}`)])
   stdout = """
     Chance of an offer by the end of each month, rounded down
 
@@ -716,8 +688,8 @@ test "--even-chance is in the help, and takes no value" with scenarios {
 }
 
 test "exactly 50% is an even chance, and 49.9999% isn't" with scenarios {
-  half = general("Half", `{"0": 50, "1": 50}`)
-  just_under = general("Just under", `{"0": 50.0001, "1": 49.9999}`)
+  half = list_of("Half", vacancies: `{"0": 50, "1": 50}`)
+  just_under = list_of("Just under", vacancies: `{"0": 50.0001, "1": 49.9999}`)
   stdout = """
     Chance of an offer by the end of each month, rounded down
 
@@ -759,9 +731,9 @@ test "exactly 50% is an even chance, and 49.9999% isn't" with scenarios {
 
 fn three_lists() -> Text {
   file_of([
-    general("Town", `{"0": 60, "1": 40}`),
-    general("Steady", `{"1": 100}`, position: 4),
-    general("Village", `{"0": 95, "1": 5}`),
+    list_of("Town", vacancies: `{"0": 60, "1": 40}`),
+    list_of("Steady", position: 4, vacancies: `{"1": 100}`),
+    list_of("Village", vacancies: `{"0": 95, "1": 5}`),
   ])
 }
 
@@ -864,7 +836,10 @@ test "without --even-chance, the same lists have no such line or column" with sc
 }
 
 test "with a low confidence, the even-chance month may be after the range" with scenarios {
-  lists = file_of([general("Town", `{"0": 70, "1": 30}`), general("Village", `{"0": 90, "1": 10}`)])
+  lists = file_of([
+    list_of("Town", vacancies: `{"0": 70, "1": 30}`),
+    list_of("Village", vacancies: `{"0": 90, "1": 10}`),
+  ])
   stdout = """
     Chance of an offer by the end of each month, rounded down
 
@@ -909,10 +884,10 @@ test "the even-chance month allows for changes and promotions" with scenarios {
     {"name": "Mill Lane", "from": "2027-05", "until": "2027-05", "extra_homes": {"0": 50, "4": 50}}
     `
 
-  changed = general("Town", `{"0": 70, "1": 30}`, changes: changes)
+  changed = list_of("Town", vacancies: `{"0": 70, "1": 30}`, changes: changes)
   bands: List<Text> = [band("A", 0), band("B", 9)]
   promotions: List<Text> = [promotion(2, "A", :lower_bands)]
-  promoted = list_of("Harbour", bands, "B", 9, `{"0": 40, "1": 60}`, promotions)
+  promoted = list_of("Harbour", bands, "B", 9, `{"0": 40, "1": 60}`, promotions: promotions)
   stdout = """
     Chance of an offer by the end of each month, rounded down
 
@@ -986,25 +961,21 @@ test "Riverside has an even chance by month 18, and Old Town no date, as README.
   })
 }
 
-// A busy list, with as many waiting in each band above the household's, which is the last.
-fn busy(above: List<Text>, waiting: Int, own: Str, position: Int, rest: Str) -> Text {
-  arrivals = `{"0": 40, "1": 40, "2": 20}`
-  bands = above.map(name => band(name, waiting, arrivals)) + [band(own, position + 50)]
-  """
-    \{"name": "Town", "bands": [{bands.join(", ")}], "band": "{own}", "position": {position},
-    "vacancies": \{"2": 20, "4": 40, "6": 30, "8": 10},
-    "withdrawal_percent": 1.5, "decline_percent": 20, {rest}}
-    """
-}
-
-// Returns the JSON field for some promotions to the back of a band.
-fn moving_up(moves: List<(Int, Text)>) -> Text {
-  promotions = moves.map(((after_months, to)) => promotion(after_months, to, :lower_bands))
-  "\"promotions\": [{promotions.join(", ")}]"
-}
+const many_arrivals = `{"0": 40, "1": 40, "2": 20}`
+const many_vacancies = `{"2": 20, "4": 40, "6": 30, "8": 10}`
 
 test "promotions after five and ten years don't hold up a five-year report" with scenarios {
-  list = busy(["A", "B"], 150, "C", 200, moving_up([(60, "B"), (120, "A")]))
+  list = list_of(
+    "Town",
+    bands: ["A", "B"].map(name => band(name, 150, many_arrivals)) + [band("C", 250)],
+    own_band: "C",
+    position: 200,
+    vacancies: many_vacancies,
+    withdrawal: 1.5,
+    decline: 20,
+    promotions: [promotion(60, "B", :lower_bands), promotion(120, "A", :lower_bands)],
+  )
+
   rows = List.filled_by(60, at => "{at + 1}".pad_start(5) + "  0.0%")
   stdout = """
     Chance of an offer by the end of each month, rounded down
@@ -1029,9 +1000,23 @@ test "promotions after five and ten years don't hold up a five-year report" with
 }
 
 test "nor do yearly promotions hold up a report on the first year" with scenarios {
-  promotions = moving_up([(12, "C"), (24, "B"), (36, "A")])
   estate = `{"name": "New estate", "from": 10, "until": 12, "extra_homes": {"140": 40, "160": 60}}`
-  list = busy(["A", "B", "C"], 125, "D", 125, "{promotions}, \"changes\": [{estate}]")
+  list = list_of(
+    "Town",
+    bands: ["A", "B", "C"].map(name => band(name, 125, many_arrivals)) + [band("D", 175)],
+    own_band: "D",
+    position: 125,
+    vacancies: many_vacancies,
+    withdrawal: 1.5,
+    decline: 20,
+    promotions: [
+      promotion(12, "C", :lower_bands),
+      promotion(24, "B", :lower_bands),
+      promotion(36, "A", :lower_bands),
+    ],
+    changes: estate,
+  )
+
   rows = List.filled_by(11, at => "{at + 1}".pad_start(5) + "   0.0%")
   stdout = """
     Chance of an offer by the end of each month, rounded down
@@ -1060,14 +1045,16 @@ test "nor do yearly promotions hold up a report on the first year" with scenario
 }
 
 test "a promotion that starts in the horizon's last month alters that month" with scenarios {
-  promotions = moving_up([(3, "B"), (4, "A")])
   arrivals = `{"0": 75, "1": 25}`
-  list = """
-    \{"name": "Town", "band": "C", "position": 2,
-    "bands": [{band("A", 1, arrivals)}, {band("B", 1, arrivals)}, {band("C", 10)}],
-    "vacancies": \{"0": 20, "1": 50, "2": 30},
-    "withdrawal_percent": 0, "decline_percent": 20, {promotions}}
-    """
+  list = list_of(
+    "Town",
+    bands: [band("A", 1, arrivals), band("B", 1, arrivals), band("C", 10)],
+    own_band: "C",
+    position: 2,
+    vacancies: `{"0": 20, "1": 50, "2": 30}`,
+    decline: 20,
+    promotions: [promotion(3, "B", :lower_bands), promotion(4, "A", :lower_bands)],
+  )
 
   stdout = """
     Chance of an offer by the end of each month, rounded down
@@ -1095,7 +1082,13 @@ test "a promotion that starts in the horizon's last month alters that month" wit
 }
 
 test "a promotion after the horizon is still checked for mistakes" with scenarios {
-  list = busy(["A", "B"], 1, "C", 1, moving_up([(60, "A"), (120, "B")]))
+  list = list_of(
+    "Town",
+    bands: [band("A", 1), band("B", 1), band("C", 51)],
+    own_band: "C",
+    promotions: [promotion(60, "A", :lower_bands), promotion(120, "B", :lower_bands)],
+  )
+
   problem = "each has to be to a more urgent band, and later than the one before"
   with_tool(() => {
     expect run_command("- --months 12", input: file_of([list]))
@@ -1103,19 +1096,22 @@ test "a promotion after the horizon is still checked for mistakes" with scenario
   })
 }
 
-// A list with one last chance of a home, in month 1.
-fn closing(name: Str, odds: Str) -> Text {
-  last_home = "\{\"name\": \"Last home\", \"from\": 1, \"until\": 1, \"extra_homes\": {odds}}"
-  general(name, `{"0": 100}`, changes: last_home)
+// Returns a change that gives a list one last chance of a home, in month 1.
+fn last_home(odds: Str) -> Text {
+  change("Last home", "\"from\": 1, \"until\": 1, \"extra_homes\": {odds}")
 }
 
 test "a list that reaches 50% but not the confidence is told apart from one that doesn't"
     with scenarios {
   lists = file_of([
-    closing("Near", `{"0": 20, "1": 80}`),
-    general("Far", `{"0": 80, "1": 20}`),
-    closing("Half", `{"0": 50, "1": 50}`),
-    closing("Just under", `{"0": 50.0001, "1": 49.9999}`),
+    list_of("Near", vacancies: `{"0": 100}`, changes: last_home(`{"0": 20, "1": 80}`)),
+    list_of("Far", vacancies: `{"0": 80, "1": 20}`),
+    list_of("Half", vacancies: `{"0": 100}`, changes: last_home(`{"0": 50, "1": 50}`)),
+    list_of(
+      "Just under",
+      vacancies: `{"0": 100}`,
+      changes: last_home(`{"0": 50.0001, "1": 49.9999}`),
+    ),
   ])
 
   stdout = """
@@ -1181,9 +1177,9 @@ test "a list that reaches 50% but not the confidence is told apart from one that
 
 test "a tie of North and South doesn't read as the list named North and South" with scenarios {
   lists = file_of([
-    general("North", `{"0": 50, "1": 50}`),
-    general("South", `{"0": 50, "1": 50}`),
-    general("North and South", `{"0": 80, "1": 20}`),
+    list_of("North", vacancies: `{"0": 50, "1": 50}`),
+    list_of("South", vacancies: `{"0": 50, "1": 50}`),
+    list_of("North and South", vacancies: `{"0": 80, "1": 20}`),
   ])
 
   stdout = """
@@ -1230,8 +1226,8 @@ test "a tie of North and South doesn't read as the list named North and South" w
 
 test "every line under the comparison has those quotes, whatever the capitals" with scenarios {
   lists = file_of([
-    general("Barking AND Dagenham", `{"0": 80, "1": 20}`),
-    closing("Hackney", `{"0": 60, "1": 40}`),
+    list_of("Barking AND Dagenham", vacancies: `{"0": 80, "1": 20}`),
+    list_of("Hackney", vacancies: `{"0": 100}`, changes: last_home(`{"0": 60, "1": 40}`)),
   ])
 
   stdout = """
@@ -1274,7 +1270,8 @@ test "every line under the comparison has those quotes, whatever the capitals" w
 }
 
 test "Sandwell and Andover get no quotes" with scenarios {
-  lists = file_of(["Sandwell", "Andover"].map(name => general(name, `{"0": 50, "1": 50}`)))
+  lists =
+    file_of(["Sandwell", "Andover"].map(name => list_of(name, vacancies: `{"0": 50, "1": 50}`)))
   stdout = """
     Chance of an offer by the end of each month, rounded down
 
@@ -1312,7 +1309,7 @@ test "Sandwell and Andover get no quotes" with scenarios {
 }
 
 test "both ends of a long range have commas, and a month's own number has none" with scenarios {
-  lists = file_of([general("Town", `{"0": 99.99, "1": 0.01}`)])
+  lists = file_of([list_of("Town", vacancies: `{"0": 99.99, "1": 0.01}`)])
   ending = """
      1076  10.2%
 

@@ -22,7 +22,7 @@ test "the even-chance month is the first at 50% or more, whatever confidence is 
   expect Curve([100]).even_chance_month(confidence) == 1
 }
 
-test "there's none unless both 50% and the confidence are reached" {
+test "there's no even-chance month unless both 50% and the confidence are reached" {
   expect Curve([10, 49.9]).even_chance_month(10) is none
   expect rising().even_chance_month(90) is none
 }

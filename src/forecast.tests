@@ -83,12 +83,12 @@ fn passing_a_crowd(position: u32, after_months: u32, urgent: Odds, vacancies: Od
   }
 }
 
-test "nor does a round chance that urgent arrivals have a part in" {
+test "a round chance that urgent arrivals have a part in takes no more places than usual" {
   list = passing_a_crowd(2000, 12, urgent: odds_of([80, 20]), vacancies: odds_of([0, 50, 50]))
   expect forecast_to_scale(list, 14, Scale(18))?.chances == List<Chance>.filled(12, 0) + [90, 99]
 }
 
-test "nor does one that comes after two years of odds that aren't round" {
+test "a round chance after two years of odds that aren't round takes no more places than usual" {
   waiting = passing_a_crowd(500, 24, urgent: odds_of([83, 17]), vacancies: odds_of([35, 65]))
   to_the_front = Promotion { after_months: 24, to: 0, passes: :lower_bands_and_newcomers }
   list = HousingList { ..waiting, promotions: [to_the_front] }

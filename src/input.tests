@@ -296,7 +296,7 @@ test "a change's months have to be real, and in order" {
   expect message_for_changes(freeze(months)) == "lists[0].changes[0].{message}"
 }
 
-test "nothing else is a month" {
+test "a change's month has to be a whole number or a YYYY-MM date" {
   month = each("1.5", "null", "true", "[1]", "1e30", `""`, `"2027-1"`, `"2027-11-01"`, `"2027-00"`)
   expect message_for_changes(freeze("\"from\": {month}")).starts_with("lists[0].changes[0].from: ")
 }
@@ -415,7 +415,7 @@ test "a change's counts may be up to 10,000, whatever their chance and its month
     == "lists[0].changes[0].{place}: has a count of {count}, but the limit is 10,000"
 }
 
-test "that limit takes each set of odds alone, and leaves out arrivals behind" {
+test "the limit on a change's counts takes each set of odds alone, and leaves out arrivals behind" {
   most = `"from": 1, "until": 1, "extra_homes": {"10000": 100}`
   rush = change_at(each("arrivals.B", "arrivals.C"), `"from": 1`, `{"4294967295": 100}`)
   expect message_for_changes("{change("One", most)}, {change("Two", most)}, {rush}") == "accepted"

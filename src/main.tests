@@ -84,7 +84,7 @@ test "the comparison gives the first month that reaches the confidence, or no da
   })
 }
 
-test "that column is headed by the confidence that was asked for" with scenarios {
+test "the comparison's date column is headed by the confidence that was asked for" with scenarios {
   east = list_of("East", [band("A", 5)], "A", 2)
   north = list_of("North", [band("A", 5)], "A", 1)
   stdout = """
@@ -210,7 +210,7 @@ test "a high count gets a warning, and the usual report" with scenarios {
   })
 }
 
-test "so does a promotion that overtakes people, with 501 ahead" with scenarios {
+test "overtaking with 501 ahead gets a warning, and the usual report" with scenarios {
   promotions: List<Text> = [promotion(1, "A", :lower_bands)]
   borough = list_of("Borough", [band("A", 0), band("B", 900)], "B", 502, promotions: promotions)
   stdout = """
@@ -645,7 +645,7 @@ test "--even-chance ends a summary with the first month that reaches 50%" with s
   })
 }
 
-test "that line is given even if the summary has named its month" with scenarios {
+test "the even-chance line is given even if the summary has named its month" with scenarios {
   lists = file_of([list_of("Town", vacancies: `{"0": 70, "1": 30}`)])
   stdout = """
     Chance of an offer by the end of each month, rounded down
@@ -787,7 +787,7 @@ test "the comparison gains each list's even-chance month, or no date" with scena
   })
 }
 
-test "without --even-chance, the same lists have no such line or column" with scenarios {
+test "without --even-chance, a report has no even-chance line or column" with scenarios {
   stdout = """
     Chance of an offer by the end of each month, rounded down
 
@@ -999,7 +999,7 @@ test "promotions after five and ten years don't hold up a five-year report" with
   })
 }
 
-test "nor do yearly promotions hold up a report on the first year" with scenarios {
+test "yearly promotions don't hold up a report on the first year" with scenarios {
   estate = `{"name": "New estate", "from": 10, "until": 12, "extra_homes": {"140": 40, "160": 60}}`
   list = list_of(
     "Town",
@@ -1224,7 +1224,7 @@ test "a tie of North and South doesn't read as the list named North and South" w
   })
 }
 
-test "every line under the comparison has those quotes, whatever the capitals" with scenarios {
+test "a name with AND in capitals brings quotes to every line of the verdict" with scenarios {
   lists = file_of([
     list_of("Barking AND Dagenham", vacancies: `{"0": 80, "1": 20}`),
     list_of("Hackney", vacancies: `{"0": 100}`, changes: last_home(`{"0": 60, "1": 40}`)),
@@ -1269,7 +1269,7 @@ test "every line under the comparison has those quotes, whatever the capitals" w
   })
 }
 
-test "Sandwell and Andover get no quotes" with scenarios {
+test "Sandwell and Andover get no quotes in the verdict" with scenarios {
   lists =
     file_of(["Sandwell", "Andover"].map(name => list_of(name, vacancies: `{"0": 50, "1": 50}`)))
   stdout = """

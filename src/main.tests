@@ -45,6 +45,33 @@ test "with a start, the months have dates" with scenarios {
   })
 }
 
+test "with a confidence under 10%, the range is a single month" with scenarios {
+  lists = file_of([list_of("Town", vacancies: `{"0": 97, "1": 3}`)])
+  stdout = """
+    Chance of an offer by the end of each month, rounded down
+
+    Month   Town
+        1   3.0%
+        2   5.9%
+        3   8.7%
+        4  11.4%
+        5  14.1%
+
+    Town
+      Position 1 in band General, with 0 people ahead.
+      With luck the wait is 3 months, but it's likely to be longer.
+      The chance of an offer by the end of month 3 is 8.7%.
+      The chance of one before month 3 is under 10%.
+
+    These chances are only as good as the odds entered. They aren't a promise.
+
+    """
+
+  with_tool(() => {
+    expect run_command("- --months 5 --confidence 7.5", input: lists) == CommandResult { stdout }
+  })
+}
+
 test "a missing file or a wrong option exits with 2" with scenarios {
   with_tool(() => {
     expect run_command("x")
@@ -63,6 +90,14 @@ test "a missing file or a wrong option exits with 2" with scenarios {
       result = run_command("town.json {option}")
       expect result.exit_code == 2 and result.stdout == ""
     }
+  })
+}
+
+test "a horizon that runs past the end of the calendar is refused" with scenarios {
+  with_tool(() => {
+    result = run_command("town.json --start 9999-12 --months 2")
+    expect result.exit_code == 2 and result.stdout == ""
+    expect result.stderr.contains("--months runs past the end of the calendar")
   })
 }
 

@@ -1,5 +1,5 @@
 // The comparison of several lists, and the verdict under it.
-import server/scenarios { CommandResult, run_command }
+import server/scenarios { CommandResult, run_command, write_file }
 import /src/entered { band, file_of, list_of }
 import /src/main { with_tool }
 
@@ -80,6 +80,99 @@ test "the comparison's date column is headed by the confidence that was asked fo
 
   with_tool(() => {
     expect run_command("- -m 4 -c 50", input: file_of([east, north])) == CommandResult { stdout }
+  })
+}
+
+test "the verdict names no list if every chance is under 0.1%" with scenarios {
+  lists = file_of([
+    list_of("Closed", vacancies: `{"0": 100}`),
+    list_of("Remote", vacancies: `{"0": 99.97, "1": 0.03}`),
+  ])
+
+  stdout = """
+    Chance of an offer by the end of each month, rounded down
+
+    Month  Closed  Remote
+        1    0.0%    0.0%
+        2    0.0%    0.0%
+        3    0.0%    0.0%
+
+    Closed
+      Position 1 in band General, with 0 people ahead.
+      No date can be given with 90% confidence.
+      The chance of an offer within 3 months is under 0.1%.
+
+    Remote
+      Position 1 in band General, with 0 people ahead.
+      No date can be given with 90% confidence.
+      The chance of an offer within 3 months is under 0.1%.
+
+    The lists compared
+
+    List    Ahead today  Even chance by  90% chance by  Offer within 3 months
+    Closed            0  no date         no date                         0.0%
+    Remote            0  no date         no date                         0.0%
+
+    On every list, the chance of an offer within 3 months is under 0.1%.
+
+    These chances are only as good as the odds entered. They aren't a promise.
+
+    """
+
+  with_tool(() => {
+    expect run_command("- --months 3 --even-chance", input: lists) == CommandResult { stdout }
+  })
+}
+
+test "if no list reaches the confidence, the verdict names all with the best chance"
+    with scenarios {
+  lists = file_of([
+    list_of("East", position: 2),
+    list_of("West", changes: `{"name": "Closure", "from": 2, "vacancies": {"0": 100}}`),
+    list_of("Hill", vacancies: `{"0": 90, "1": 10}`),
+  ])
+
+  stdout = """
+    Chance of an offer by the end of each month, rounded down
+
+    Month   East   West   Hill
+        1   0.0%  50.0%  10.0%
+        2  25.0%  50.0%  19.0%
+        3  50.0%  50.0%  27.1%
+
+    East
+      Position 2 in band General, with 1 person ahead.
+      No date can be given with 90% confidence.
+      The chance of an offer within 3 months is 50%.
+
+    West
+      Position 1 in band General, with 0 people ahead.
+      Allows for Closure from month 2 to month 3.
+      No date can be given with 90% confidence.
+      The chance of an offer within 3 months is 50%.
+
+    Hill
+      Position 1 in band General, with 0 people ahead.
+      No date can be given with 90% confidence.
+      The chance of an offer within 3 months is 27.1%.
+
+    The lists compared
+
+    List  Ahead today  90% chance by  Offer within 3 months
+    East            1  no date                        50.0%
+    West            0  no date                        50.0%
+    Hill            0  no date                        27.1%
+
+    No list reaches 90% confidence within 3 months.
+    Best chance in that time: East and West.
+
+    These chances are only as good as the odds entered. They aren't a promise.
+
+    """
+
+  with_tool(() => {
+    write_file("lists.json", lists)
+    expect run_command("lists.json --months 3") == CommandResult { stdout }
   })
 }
 
@@ -214,5 +307,46 @@ test "Sandwell and Andover get no quotes in the verdict" with scenarios {
 
   with_tool(() => {
     expect run_command("- --months 4", input: lists) == CommandResult { stdout }
+  })
+}
+
+test "a double quote in a name is neither refused nor escaped" with scenarios {
+  lists = file_of([
+    list_of(`The \"Rose\" and Crown`, vacancies: `{"0": 40, "1": 60}`),
+    list_of("Hill", vacancies: `{"0": 90, "1": 10}`),
+  ])
+
+  stdout = """
+    Chance of an offer by the end of each month, rounded down
+
+    Month  The "Rose" and Crown   Hill
+        1                 60.0%  10.0%
+        2                 84.0%  19.0%
+        3                 93.6%  27.1%
+
+    The "Rose" and Crown
+      Position 1 in band General, with 0 people ahead.
+      Plan for a wait of 1 to 3 months, though it could be longer.
+      The chance of an offer by the end of month 3 is 93.6%.
+
+    Hill
+      Position 1 in band General, with 0 people ahead.
+      No date can be given with 90% confidence.
+      The chance of an offer within 3 months is 27.1%.
+
+    The lists compared
+
+    List                  Ahead today  90% chance by  Offer within 3 months
+    The "Rose" and Crown            0  month 3                        93.6%
+    Hill                            0  no date                        27.1%
+
+    Quickest to reach 90% confidence: "The "Rose" and Crown".
+
+    These chances are only as good as the odds entered. They aren't a promise.
+
+    """
+
+  with_tool(() => {
+    expect run_command("- --months 3", input: lists) == CommandResult { stdout }
   })
 }

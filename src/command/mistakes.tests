@@ -97,6 +97,36 @@ test "a file with a number over a limit gets only its place and the limit" with 
   })
 }
 
+test "a later list's mistake is reported before an earlier list's limit" with scenarios {
+  lists = file_of([
+    list_of("North", vacancies: `{"0": 50, "10001": 50}`),
+    list_of("South", vacancies: `{"0": 50, "1": 49}`),
+  ])
+
+  stderr = "waitodds: lists[1].vacancies: the percentages add up to 99, not 100\n"
+  with_tool(() => {
+    expect run_command("-", input: lists) == CommandResult { exit_code: 1, stderr }
+  })
+}
+
+test "a change's count that's too high to read is told the limit" with scenarios {
+  list = list_of(
+    "Town",
+    bands: [band("A", 1, `{"0": 50, "1": 50}`), band("B", 9)],
+    own_band: "B",
+    position: 3,
+    vacancies: `{"1": 100}`,
+    promotions: [promotion(1, "A", :nobody)],
+    changes: `{"name": "Surge", "from": 1, "arrivals": {"A": {"0": 100, "4294967296": 0}}}`,
+  )
+
+  message = "lists[0].changes[0].arrivals.A: has a count of 4294967296, but the limit is 10,000"
+  with_tool(() => {
+    expect run_command("-", input: file_of([list]))
+      == CommandResult { exit_code: 1, stderr: "waitodds: {message}\n" }
+  })
+}
+
 test "a list at the limit is forecast, however many are behind the household" with scenarios {
   own_band = band("B", 4_000_000_000, arrivals: `{"50000": 100}`)
   city = list_of("City", [band("A", 60_000), own_band], "B", 40_001)

@@ -1,10 +1,80 @@
 // Reports on lists with promotions.
 import server/scenarios { CommandResult, run_command }
 import /src/entered { band, file_of, list_of, promotion }
+import /src/housing { Passes }
 import /src/main { with_tool }
 
 const many_arrivals = `{"0": 40, "1": 40, "2": 20}`
 const many_vacancies = `{"2": 20, "4": 40, "6": 30, "8": 10}`
+
+test "each kind of promotion has its own chances, and says whom it passes" with scenarios {
+  kinds: List<(Text, Passes)> = [
+    ("Together", :nobody),
+    ("Alone", :lower_bands),
+    ("Keeps date", :lower_bands_and_newcomers),
+  ]
+
+  lists = file_of(
+    kinds.map(
+      ((name, passes)) => list_of(
+        name,
+        bands: [band("A", 1, `{"0": 50, "1": 50}`), band("B", 9)],
+        own_band: "B",
+        position: 3,
+        vacancies: `{"1": 100}`,
+        promotions: [promotion(1, "A", passes)],
+      )
+    )
+  )
+
+  stdout = """
+    Chance of an offer by the end of each month, rounded down
+
+    Month  Together   Alone  Keeps date
+        1      0.0%    0.0%        0.0%
+        2      0.0%   50.0%      100.0%
+        3      0.0%  100.0%      100.0%
+        4     50.0%  100.0%      100.0%
+        5    100.0%  100.0%      100.0%
+
+    Together
+      Position 3 in band B, with 3 people ahead.
+      Moves up to band A after 1 month, still behind those who were ahead.
+      Plan for a wait of 4 to 5 months.
+      The chance of an offer by the end of month 5 is 100%.
+      The chance of one before month 4 is under 10%.
+
+    Alone
+      Position 3 in band B, with 3 people ahead.
+      Moves up to band A after 1 month, to the back of that band.
+      Plan for a wait of 2 to 3 months.
+      The chance of an offer by the end of month 3 is 100%.
+      The chance of one before month 2 is under 10%.
+
+    Keeps date
+      Position 3 in band B, with 3 people ahead.
+      Moves up to band A after 1 month, ahead of those who join it after today.
+      Plan for a wait of 2 months.
+      The chance of an offer by the end of month 2 is 100%.
+      The chance of one before month 2 is under 10%.
+
+    The lists compared
+
+    List        Ahead today  90% chance by  Offer within 5 months
+    Together              3  month 5                       100.0%
+    Alone                 3  month 3                       100.0%
+    Keeps date            3  month 2                       100.0%
+
+    Quickest to reach 90% confidence: Keeps date.
+
+    These chances are only as good as the odds entered. They aren't a promise.
+
+    """
+
+  with_tool(() => {
+    expect run_command("- --months 5", input: lists) == CommandResult { stdout }
+  })
+}
 
 test "a promotion that starts in the horizon's last month alters that month" with scenarios {
   arrivals = `{"0": 75, "1": 25}`

@@ -2,21 +2,9 @@
 // refused, so neither those nor a misspelled field can slip through.
 import json { Json }
 import time
-import unicode
 import ./housing { Band, Change, HousingList, Promotion, Rank }
+import ./names { Name }
 import ./odds { Count, Odds, Percent }
-
-type Name = Text where is_name(it), "can't be blank or have control characters"
-
-fn is_name(text: Str) -> Bool {
-  not as_seen(text).is_empty() and not text.chars.any(char => char.is_unsafe_to_print())
-}
-
-// Returns a name's words with one space between them, and without characters that print as nothing.
-pub fn as_seen(text: Str) -> Text {
-  visible = Text.from_chars(text.char_list().filter(char => not unicode.is_default_ignorable(char)))
-  unicode.words(visible).join(" ")
-}
 
 type EnteredOdds = Map<Text, Percent>
 
@@ -139,10 +127,10 @@ fn read_lists(source: [u8], start: time.YearMonth? = none) -> List<HousingList> 
   lists
 }
 
-fn check_distinct(names: [Name], place_of: fn(Int) -> Text) {
+fn check_distinct(entered: [Name], place_of: fn(Int) -> Text) {
   var seen = Set<Text>()
-  for at, name in names {
-    key = unicode.name_key(as_seen(name))
+  for at, name in entered {
+    key = names.key(name)
     if seen.has(key) { fail mistake(place_of(at), "two are named \"{name}\"") }
     seen.add(key)
   }

@@ -4,7 +4,7 @@ import unicode
 import ./compare
 import ./curve { Chance, Confidence, Curve, Range }
 import ./housing { Change, HousingList, Passes }
-import ./input
+import ./names
 
 // A list that the household could choose, and its chances there.
 pub data Choice { list: HousingList, curve: Curve }
@@ -309,11 +309,9 @@ fn Report.rivals(self, curves: [Curve], leaders: [Int]) -> Text {
 
 // Even a list that isn't named here brings quotes, since two that are could read as its name.
 fn Report.names(self, indexes: [Int]) -> Text {
-  quote = if @choices.any(choice => has_word_and(choice.list.name)) { `"` } else { "" }
+  quote = if @choices.any(choice => names.has_word_and(choice.list.name)) { `"` } else { "" }
   indexes.map(at => "{quote}{@choices[at].list.name}{quote}").join(" and ")
 }
-
-fn has_word_and(name: Str) -> Bool { input.as_seen(name).lower_ascii().words().has("and") }
 
 fn span(range: Range) -> Text {
   if range.first == range.last {

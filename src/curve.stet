@@ -30,13 +30,21 @@ pub fn Curve.by_horizon(self) -> Chance {
   @by_month(@horizon())
 }
 
+// True if the chance gets as high as a target within the horizon.
+pub spec fn Curve.reaches(self, target: Confidence) -> Bool {
+  any chance in @chances { chance >= target }
+}
+
+// True if a month is the first in which it does.
+pub spec fn Curve.first_reaches(self, target: Confidence, month: Int) -> Bool {
+  1 <= month <= @chances.size
+    and @chances[month - 1] >= target
+    and every chance in @chances[..month - 1] { chance < target }
+}
+
 pub fn Curve.month_reaching(self, target: Confidence) -> Int? {
-  claim (result is none) == every chance in @chances { chance < target }
-  claim if result is some(month) {
-    1 <= month <= @chances.size
-      and @chances[month - 1] >= target
-      and every chance in @chances[..month - 1] { chance < target }
-  }
+  claim (result is none) == not @reaches(target)
+  claim if result is some(month) { @first_reaches(target, month) }
 
   at = try @chances.find_where(chance => chance >= target)
   at + 1
@@ -50,13 +58,11 @@ pub data Range { first: Int, last: Int }
 // Returns the months in which to expect an offer, or none if there's no date to give.
 pub fn Curve.range(self, confidence: Confidence) -> Range? {
   // There's no date just when the confidence isn't reached within the horizon.
-  claim (result is none) == every chance in @chances { chance < confidence }
+  claim (result is none) == not @reaches(confidence)
 
   // The range ends at the first month that reaches it.
   claim if result is some(range) {
-    1 <= range.first <= range.last <= @chances.size
-      and @chances[range.last - 1] >= confidence
-      and every chance in @chances[..range.last - 1] { chance < confidence }
+    1 <= range.first <= range.last and @first_reaches(confidence, range.last)
   }
 
   // An offer before the range has less than one chance in ten.
@@ -74,18 +80,19 @@ pub fn Curve.range(self, confidence: Confidence) -> Range? {
   Range { first, last }
 }
 
-// Returns the first month with an even chance or better, or none if there's no date to give.
-pub fn Curve.even_chance_month(self, confidence: Confidence) -> Int? {
-  // There's no date just when 50%, or the confidence, isn't reached within the horizon.
-  claim (result is none)
-    == (@chances.all(chance => chance < 50) or @chances.all(chance => chance < confidence))
+// What may be said of when an offer becomes as likely as not.
+pub type EvenChance =
+  | by_month(Int)
+  | reached_without_date  // The confidence isn't reached, so no date for an offer may be given.
+  | not_reached
 
-  claim if result is some(month) {
-    1 <= month <= @chances.size
-      and @chances[month - 1] >= 50
-      and every chance in @chances[..month - 1] { chance < 50 }
+pub fn Curve.even_chance(self, confidence: Confidence) -> EvenChance {
+  claim match result {
+    :by_month(month) => @reaches(confidence) and @first_reaches(50, month)
+    :reached_without_date => @reaches(50) and not @reaches(confidence)
+    :not_reached => not @reaches(50)
   }
 
-  if @month_reaching(confidence) is none { return none }
-  @month_reaching(50)
+  month = @month_reaching(50) else return :not_reached
+  if @month_reaching(confidence) is none { :reached_without_date } else { :by_month(month) }
 }

@@ -17,12 +17,13 @@ test "a near miss gives no date" {
 
 test "the even-chance month is the first at 50% or more, whatever confidence is reached" {
   confidence: Confidence = each(0.1, 10, 50, 89.9)
-  expect rising().even_chance_month(confidence) == 4
-  expect Curve([49.9, 90]).even_chance_month(confidence) == 2
-  expect Curve([100]).even_chance_month(confidence) == 1
+  expect rising().even_chance(confidence) == :by_month(4)
+  expect Curve([49.9, 90]).even_chance(confidence) == :by_month(2)
+  expect Curve([100]).even_chance(confidence) == :by_month(1)
 }
 
 test "there's no even-chance month unless both 50% and the confidence are reached" {
-  expect Curve([10, 49.9]).even_chance_month(10) is none
-  expect rising().even_chance_month(90) is none
+  expect Curve([10, 49.9]).even_chance(10) is :not_reached
+  expect rising().even_chance(90) is :reached_without_date
+  expect Curve([10, 49.9]).even_chance(90) is :not_reached
 }

@@ -56,9 +56,7 @@ fn Report.monthly_row(self, month: Int) -> List<Text> {
 }
 
 // True if the confidence isn't reached within the horizon.
-spec fn Report.falls_short(self, chances: Curve) -> Bool {
-  every chance in chances.chances { chance < @confidence }
-}
+spec fn Report.falls_short(self, chances: Curve) -> Bool { not chances.reaches(@confidence) }
 
 fn Report.summary(self, choice: Choice) -> Text {
   // A list that falls short gets no wait anywhere in its summary, and no month but its changes'.
@@ -131,7 +129,7 @@ fn Report.wait_in_words(self, chances: Curve) -> List<Text> {
   }
 
   // The only other months that it's given are the one that starts the range, and the one below.
-  spec has_even_chance = @shows_even_chance and any chance in chances.chances { chance >= 50 }
+  spec has_even_chance = @shows_even_chance and chances.reaches(50)
   claim if chances.range(@confidence) is some(range) {
     result.size == (if range.first == 1 { 2 } else { 3 }) + (if has_even_chance { 1 } else { 0 })
       and (range.first == 1
@@ -141,11 +139,10 @@ fn Report.wait_in_words(self, chances: Curve) -> List<Text> {
 
   // If it's asked for, the last line gives the first month that reaches 50%.
   claim if @shows_even_chance and not @falls_short(chances) {
-    every at, chance in chances.chances {
-      is_first = every earlier in chances.chances[..at] { earlier < 50 }
-      if chance >= 50 and is_first {
+    every month in 1..=chances.chances.size {
+      if chances.first_reaches(50, month) {
         result[result.size - 1]
-          == "There's an even chance or better by the end of month {@label(at + 1)}."
+          == "There's an even chance or better by the end of month {@label(month)}."
       }
     }
   }
@@ -166,7 +163,7 @@ fn Report.wait_in_words(self, chances: Curve) -> List<Text> {
     lines.push("The chance of one before month {first} is under {percent(curve.long_shot)}.")
   }
 
-  if @shows_even_chance and chances.even_chance_month(@confidence) is some(month) {
+  if @shows_even_chance and chances.even_chance(@confidence) is :by_month(month) {
     lines.push("There's an even chance or better by the end of month {@label(month)}.")
   }
 
@@ -214,24 +211,23 @@ fn Report.comparison_row(self, choice: Choice) -> List<Text> {
 
   // A list's month is the first in which it reaches the confidence, or "no date" if it falls short.
   claim if @falls_short(choice.curve) { result[result.size - 2] == "no date" }
-  claim every at, chance in choice.curve.chances {
-    is_first = every earlier in choice.curve.chances[..at] { earlier < @confidence }
-    if chance >= @confidence and is_first { result[result.size - 2] == "month {@label(at + 1)}" }
+  claim every month in 1..=choice.curve.chances.size {
+    if choice.curve.first_reaches(@confidence, month) {
+      result[result.size - 2] == "month {@label(month)}"
+    }
   }
 
   // A list with an even chance never reads like one without.
-  spec has_even_chance = any chance in choice.curve.chances { chance >= 50 }
-  claim if @shows_even_chance { (result[2] == "no date") == not has_even_chance }
+  claim if @shows_even_chance { (result[2] == "no date") == not choice.curve.reaches(50) }
 
   // Its even-chance month is the first that reaches 50%. If it falls short, it gets no date here
   // either.
-  claim if @shows_even_chance and has_even_chance {
+  claim if @shows_even_chance and choice.curve.reaches(50) {
     if @falls_short(choice.curve) {
       result[2] == "reached, no date"
     } else {
-      every at, chance in choice.curve.chances {
-        is_first = every earlier in choice.curve.chances[..at] { earlier < 50 }
-        if chance >= 50 and is_first { result[2] == "month {@label(at + 1)}" }
+      every month in 1..=choice.curve.chances.size {
+        if choice.curve.first_reaches(50, month) { result[2] == "month {@label(month)}" }
       }
     }
   }
@@ -250,9 +246,11 @@ fn Report.comparison_row(self, choice: Choice) -> List<Text> {
 }
 
 fn Report.even_chance_cell(self, chances: Curve) -> Text {
-  month = chances.even_chance_month(@confidence)
-  if month is none and chances.month_reaching(50) is not none { return "reached, no date" }
-  @date_cell(month)
+  match chances.even_chance(@confidence) {
+    :by_month(month) => @date_cell(month)
+    :reached_without_date => "reached, no date"
+    :not_reached => @date_cell(none)
+  }
 }
 
 fn Report.date_cell(self, month: Int?) -> Text {

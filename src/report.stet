@@ -186,25 +186,57 @@ fn advice(range: Range, chance: Chance) -> Text {
   "Plan for a wait of {span(range)}."
 }
 
-fn Report.comparison_table(self) -> Text {
-  var headings: List<Text> = [
-    "List",
-    "Ahead today",
-    "{percent(@confidence)} chance by",
-    "Offer within {months(@horizon())}",
-  ]
-
-  var alignments: List<unicode.Align> = [:left, :right, :left, :right]
-  if @shows_even_chance {
-    headings.insert(even_chance_column, "Even chance by")
-    alignments.insert(even_chance_column, :left)
-  }
-
-  rows = [headings] + @choices.map(choice => @comparison_row(choice))
-  "The lists compared\n\n" + unicode.format_table(rows, alignments)
+// The comparison's columns, from left to right.
+table Column        | alignment: unicode.Align {
+  list              | :left
+  ahead_today       | :right
+  even_chance       | :left
+  confidence_month  | :left
+  chance_at_horizon | :right
 }
 
-const even_chance_column = 2
+fn Report.columns(self) -> List<Column> {
+  Column.all.filter(column => column is not :even_chance or @shows_even_chance)
+}
+
+fn Report.heading(self, column: Column) -> Text {
+  match column {
+    :list => "List"
+    :ahead_today => "Ahead today"
+    :even_chance => "Even chance by"
+    :confidence_month => "{percent(@confidence)} chance by"
+    :chance_at_horizon => "Offer within {months(@horizon())}"
+  }
+}
+
+fn Report.cell(self, column: Column, choice: Choice) -> Text {
+  match column {
+    :list => choice.list.name
+    :ahead_today => "{choice.list.ahead_today().sum()}"
+    :even_chance => @even_chance_cell(choice.curve)
+    :confidence_month => @date_cell(choice.curve.month_reaching(@confidence))
+    :chance_at_horizon => "{choice.curve.by_horizon()}%"
+  }
+}
+
+fn Report.even_chance_cell(self, chances: Curve) -> Text {
+  match chances.even_chance(@confidence) {
+    :by_month(month) => @date_cell(month)
+    :reached_without_date => "reached, no date"
+    :not_reached => @date_cell(none)
+  }
+}
+
+fn Report.date_cell(self, month: Int?) -> Text {
+  month.map(number => "month {@label(number)}") else "no date"
+}
+
+fn Report.comparison_table(self) -> Text {
+  headings = @columns().map(column => @heading(column))
+  rows = [headings] + @choices.map(choice => @comparison_row(choice))
+  alignments = @columns().map(column => column.alignment)
+  "The lists compared\n\n" + unicode.format_table(rows, alignments)
+}
 
 fn Report.comparison_row(self, choice: Choice) -> List<Text> {
   claim result.size == (if @shows_even_chance { 5 } else { 4 }) and result[0] == choice.list.name
@@ -235,26 +267,7 @@ fn Report.comparison_row(self, choice: Choice) -> List<Text> {
   // Its chance is its own, at the horizon.
   claim choice.curve.chances.last() is some(last) and result[result.size - 1] == "{last}%"
 
-  date = @date_cell(choice.curve.month_reaching(@confidence))
-  ahead = choice.list.ahead_today().sum()
-  var row: List<Text> = [choice.list.name, "{ahead}", date, "{choice.curve.by_horizon()}%"]
-  if @shows_even_chance {
-    row.insert(even_chance_column, @even_chance_cell(choice.curve))
-  }
-
-  row
-}
-
-fn Report.even_chance_cell(self, chances: Curve) -> Text {
-  match chances.even_chance(@confidence) {
-    :by_month(month) => @date_cell(month)
-    :reached_without_date => "reached, no date"
-    :not_reached => @date_cell(none)
-  }
-}
-
-fn Report.date_cell(self, month: Int?) -> Text {
-  month.map(number => "month {@label(number)}") else "no date"
+  @columns().map(column => @cell(column, choice))
 }
 
 fn Report.verdict(self) -> Text {

@@ -55,7 +55,11 @@ pub fn climbs_from(band: Rank, promotions: [Promotion]) -> Bool {
 // nothing.
 pub spec fn HousingList.is_within_limits(self) -> Bool {
   @bands[..@band].sum(band => band.waiting) + @position - 1 <= 100_000
-    and @vacancies.highest_entered <= 10_000
+    and @has_counts_within_limit()
+}
+
+pub spec fn HousingList.has_counts_within_limit(self) -> Bool {
+  @vacancies.highest_entered <= 10_000
     and every band in @bands[..@band] { band.arrivals.highest_entered <= 10_000 }
     and every change in @changes { change.is_within_limits(@band) }
 }
@@ -220,23 +224,6 @@ pub fn HousingList.promoted_by(self, month: Int) -> HousingList {
     @promotions.find_where(promotion => promotion.after_months >= month) else @promotions.size
   HousingList { ..self, promotions: @promotions[..started] }
 }
-
-// Returns true if the caseworker should be told that a forecast may take minutes.
-pub fn HousingList.is_large(self) -> Bool {
-  overtakes = @promotions.any(promotion => promotion.passes is not :nobody)
-  (overtakes and @ahead_today().sum() > large_above)
-    or @vacancies.highest_entered > large_above
-    or @bands[..@band].any(band => band.arrivals.highest_entered > large_above)
-    or @changes.any(change => change.is_large(@band))
-}
-
-fn Change.is_large(self, household_band: Rank) -> Bool {
-  (@vacancies is some(odds) and odds.highest_entered > large_above)
-    or (@extra_homes is some(odds) and odds.highest_entered > large_above)
-    or @arrivals.any((band, odds) => band < household_band and odds.highest_entered > large_above)
-}
-
-const large_above = 500
 
 // Returns how many groups are still ahead in a month. The coming month is month 1.
 pub fn HousingList.groups_in(self, month: Int) -> Size {

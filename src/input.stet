@@ -3,6 +3,7 @@
 import json { Json }
 import time
 import ./housing { Band, Change, HousingList, Promotion, Rank }
+import ./limits { Highest, OddsKind, max_ahead, max_count }
 import ./names { Name }
 import ./odds { Count, Odds, Percent }
 
@@ -69,10 +70,6 @@ pub fn parse(source: [u8], start: time.YearMonth? = none) -> List<HousingList> {
   lists
 }
 
-// A larger number is taken for a slip, since its forecast could hang or run out of memory.
-const max_ahead = 100_000
-const max_count = 10_000
-
 fn check_limits(list: HousingList, place: Str) {
   claim succeeds == list.is_within_limits()
 
@@ -82,28 +79,22 @@ fn check_limits(list: HousingList, place: Str) {
     fail mistake(place, "has {people}, but the limit is {max_ahead.with_commas()}")
   }
 
-  for rank, band in list.bands[..list.band] {
-    check_counts(band.arrivals, "{place}.bands[{rank}].arrivals")
-  }
-
-  check_counts(list.vacancies, "{place}.vacancies")
-  for at, change in list.changes { check_change_limits(change, list, "{place}.changes[{at}]") }
-}
-
-fn check_change_limits(change: Change, list: HousingList, place: Str) {
-  claim succeeds == change.is_within_limits(list.band)
-
-  if change.vacancies is some(odds) { check_counts(odds, "{place}.vacancies") }
-  if change.extra_homes is some(odds) { check_counts(odds, "{place}.extra_homes") }
-  for rank, odds in change.arrivals {
-    if rank < list.band {
-      check_counts(odds, "{place}.arrivals.{list.bands[rank].name}")
+  for highest in limits.counts_that_matter(list) {
+    if highest.count > max_count {
+      fail count_too_high("{highest.count}", "{place}.{field_of(highest, list)}")
     }
   }
 }
 
-fn check_counts(odds: Odds, place: Str) {
-  if odds.highest_entered > max_count { fail count_too_high("{odds.highest_entered}", place) }
+// Returns where a count is in a list's JSON.
+fn field_of(highest: Highest, list: HousingList) -> Text {
+  change = highest.change.map(at => "changes[{at}].") else ""
+  match highest.kind {
+    :vacancies => "{change}vacancies"
+    :extra_homes => "{change}extra_homes"
+    :arrivals(rank) if highest.change is none => "bands[{rank}].arrivals"
+    :arrivals(rank) => "{change}arrivals.{list.bands[rank].name}"
+  }
 }
 
 fn count_too_high(digits: Str, place: Str) -> Mistake {
@@ -153,7 +144,7 @@ fn EnteredList.checked(self, start: time.YearMonth?, place: Str) -> HousingList 
     band,
     position: @position,
     promotions: @checked_promotions(band, "{place}.promotions"),
-    vacancies: checked_odds(@vacancies, "{place}.vacancies", has_limit: true),
+    vacancies: checked_odds(@vacancies, :vacancies, band, "{place}.vacancies"),
     withdrawal: @withdrawal_percent,
     decline: @decline_percent,
     changes: @checked_changes(band, start, "{place}.changes"),
@@ -169,15 +160,14 @@ fn EnteredList.checked_bands(self, household_band: Rank, place: Str) -> List<Ban
   var bands = List<Band>()
   for rank, band in @bands {
     field = "{place}[{rank}].arrivals"
-    is_above = rank < household_band
 
     // Taking forgotten odds to mean that nobody arrives would promise too short a wait.
-    if is_above and band.arrivals is none {
+    if rank < household_band and band.arrivals is none {
       fail mistake(field, `is needed for a more urgent band. For none, write {"0": 100}`)
     }
 
     arrivals = if band.arrivals is some(odds) {
-      checked_odds(odds, field, has_limit: is_above)
+      checked_odds(odds, :arrivals(rank), household_band, field)
     } else {
       Odds.always(0)
     }
@@ -264,11 +254,15 @@ fn EnteredList.checked_change(
     name: entered.name,
     from,
     until,
-    vacancies: checked_homes(entered.vacancies, "{place}.vacancies"),
+    vacancies: entered.vacancies.map(
+      odds => checked_odds(odds, :vacancies, household_band, "{place}.vacancies")
+    ),
     withdrawal: entered.withdrawal_percent,
     decline: entered.decline_percent,
     arrivals: @checked_arrivals(entered.arrivals, household_band, "{place}.arrivals"),
-    extra_homes: checked_homes(entered.extra_homes, "{place}.extra_homes"),
+    extra_homes: entered.extra_homes.map(
+      odds => checked_odds(odds, :extra_homes, household_band, "{place}.extra_homes")
+    ),
   }
 }
 
@@ -307,20 +301,19 @@ fn EnteredList.checked_arrivals(
   var by_rank = Map<Rank, Odds>()
   for name, odds in by_name {
     rank = @rank_of(name, place)
-    by_rank[rank] = checked_odds(odds, "{place}.{name}", has_limit: rank < household_band)
+    by_rank[rank] = checked_odds(odds, :arrivals(rank), household_band, "{place}.{name}")
   }
 
   by_rank
 }
 
-fn checked_homes(entered: EnteredOdds?, place: Str) -> Odds? {
-  checked_odds(try entered, place, has_limit: true)
-}
-
-fn checked_odds(entered: EnteredOdds, place: Str, has_limit: Bool) -> Odds {
+fn checked_odds(entered: EnteredOdds, kind: OddsKind, household_band: Rank, place: Str) -> Odds {
   Odds.parse(entered) catch e {
     // A number that's too high for a Count never gets as far as `check_limits`.
-    if has_limit and e is :bad_count(key) and is_digits(key) { fail count_too_high(key, place) }
+    if kind.matters(household_band) and e is :bad_count(key) and is_digits(key) {
+      fail count_too_high(key, place)
+    }
+
     fail mistake(place, "{e}")
   }
 }

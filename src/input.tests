@@ -421,13 +421,41 @@ test "the limit on a change's counts takes each set of odds alone, and leaves ou
   expect message_for_changes("{change("One", most)}, {change("Two", most)}, {rush}") == "accepted"
 }
 
+test "of several counts over the limit, the first is reported in a fixed order" {
+  places: List<Text> = [
+    "bands[0].arrivals",
+    "bands[1].arrivals",
+    "vacancies",
+    "changes[0].vacancies",
+    "changes[0].extra_homes",
+    "changes[0].arrivals.B",
+    "changes[0].arrivals.A",
+    "changes[1].vacancies",
+  ]
+
+  first = each(0..places.size)
+  odds = List.filled_by(places.size, at => "\{\"{if at < first { 1 } else { 10_001 }}\": 100}")
+  one = change(
+    "One",
+    """
+      "from": 1, "until": 1, "arrivals": \{"B": {odds[5]}, "A": {odds[6]}},
+      "extra_homes": {odds[4]}, "vacancies": {odds[3]}
+      """,
+  )
+  two = change("Two", "\"from\": 2, \"vacancies\": {odds[7]}")
+  bands: List<Text> = [band("A", 1, odds[0]), band("B", 1, odds[1]), band("C", 1)]
+  list = list_of("Town", bands, "C", vacancies: odds[2], changes: "{one}, {two}")
+  expect message_for(file_of([list]))
+    == "lists[0].{places[first]}: has a count of 10001, but the limit is 10,000"
+}
+
 test "a change's count over 500 makes a list large, even at 0%, unless it's of arrivals behind" {
   place = each("vacancies", "extra_homes", "arrivals.A", "arrivals.B", "arrivals.C")
   months = each(`"from": "2020-01", "until": "2020-01"`, `"from": 99999, "until": 99999`)
   count = each(500, 501)
   others = change("Others", `"from": 99999, "until": 99999, "extra_homes": {"500": 100}`)
   big = change_at(place, months, "\{\"1\": 100, \"{count}\": 0}")
-  expect parse(with_changes("{others}, {big}"), february)[0].is_large()
+  expect limits.is_large(parse(with_changes("{others}, {big}"), february)[0])
     == (count == 501 and place is "vacancies" | "extra_homes" | "arrivals.A")
 }
 

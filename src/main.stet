@@ -7,6 +7,7 @@ import ./exact
 import ./forecast { Horizon }
 import ./housing { HousingList }
 import ./input
+import ./limits
 import ./notice
 import ./report { Choice, Report }
 
@@ -63,25 +64,25 @@ fn run(options: Options) {
 
   // Only a large list gets a warning, and only once the whole file has been accepted.
   claim before warn_of(list) {
-    list.is_large() and any input.parse(_, _) returned lists { lists.has(list) }
+    limits.is_large(list) and any input.parse(_, _) returned lists { lists.has(list) }
   }
 
   // Every one of them has had its warning before any forecast starts.
   claim before forecast.forecast(_, _) {
     any input.parse(_, _) returned lists {
-      every list in lists { not list.is_large() or warn_of(list) returned _ }
+      every list in lists { not limits.is_large(list) or warn_of(list) returned _ }
     }
   }
 
   lists = input.parse(io.reader_or_stdin(options.file.path()).read_all(), options.start)
   for at, list in lists {
-    invariant every done in lists[..at] { not done.is_large() or warn_of(done) returned _ }
+    invariant every done in lists[..at] { not limits.is_large(done) or warn_of(done) returned _ }
 
-    if list.is_large() { warn_of(list) }
+    if limits.is_large(list) { warn_of(list) }
   }
 
   notice.if_slow(
-    is_wanted: not lists.any(list => list.is_large()),
+    is_wanted: not lists.any(list => limits.is_large(list)),
     work: () => lists.map(list => Choice { list, curve: forecast.forecast(list, options.months) }),
     then: choices => print_report(choices, options),
   )

@@ -1,12 +1,13 @@
 // What "the exact chance of an offer" means. This is the definition that the forecast is proved
 // against, so read it to see what that proof says. None of it runs, and it shares no code with the
 // forecast: it lists every way that the months could go, one person's choice at a time.
-// What's proved to follow from it is in theorems.stet.
+// The rules for a list are in rules.stet, and what's proved to follow is in theorems.stet.
 part theorems
 part proofs/bets, proofs/extra_homes, proofs/fairness, proofs/later_changes, proofs/later_promotions
 
 import ./housing { Change, Cohort, HousingList, Promotion }
 import ./odds { Odds, Outcome, Percent }
+import ./rules
 
 // All the ways that things could go from some point on.
 pub spec type Future =
@@ -34,7 +35,7 @@ pub spec fn from_today(list: HousingList, last: Int) -> Future {
 pub spec fn today(list: HousingList) -> [Int] {
   claim every people in result { people >= 0 }
 
-  range_list(0, list.promotions.size + 1).map(group => list.ahead_in(group))
+  range_list(0, list.promotions.size + 1).map(group => rules.ahead_in(list, group))
 }
 
 // The things that are still to happen, each followed by the rest.
@@ -57,8 +58,8 @@ pub spec fn months(list: HousingList, first: Int, last: Int) -> Plan {
 }
 
 pub spec fn before_vacancies(list: HousingList, month: Int, then: Plan) -> Plan {
-  groups = list.groups_ahead(month)
-  withdrawal = list.withdrawal_for(month)
+  groups = rules.groups_in(list, month)
+  withdrawal = rules.withdrawal_in(list, month)
   :promotion(groups, withdrawals(0, groups, withdrawal, arrivals(list, month, 0, then)))
 }
 
@@ -73,14 +74,14 @@ pub spec fn withdrawals(group: Int, groups: Int, withdrawal: Percent, then: Plan
 pub spec fn arrivals(list: HousingList, month: Int, band: Int, then: Plan) -> Plan {
   decreases list.band - band
 
-  if not list.is_above(band, month) { return then }
-  group = housing.group_among(list.promotions, band, :newcomers)
-  odds = list.arrivals_for(band, month)
+  if not rules.is_above(list, band, month) { return then }
+  group = rules.group_of(list.promotions, band, :newcomers)
+  odds = rules.arrivals_in(list, band, month)
   :draw(odds.outcomes, :arrivals(group), arrivals(list, month, band + 1, then))
 }
 
 pub spec fn vacancies(list: HousingList, month: Int, then: Plan) -> Plan {
-  lettings(list.homes_for(month), list.decline_for(month), then)
+  lettings(rules.homes_in(list, month), rules.decline_in(list, month), then)
 }
 
 // Each lot of homes is drawn by its own odds, and offered like any other.

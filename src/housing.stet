@@ -1,6 +1,7 @@
 // A housing list as it stands today, and the rules for who is ahead of the household.
 import json { Json }
 import ./odds { Count, Odds, Percent }
+import ./rules
 
 // A band's index in its list. A lower rank is more urgent.
 pub type Rank = Size
@@ -51,26 +52,6 @@ pub fn climbs_from(band: Rank, promotions: [Promotion]) -> Bool {
   }
 }
 
-// README.md's limits. They leave out all that's behind the household, which costs a forecast
-// nothing.
-pub spec fn HousingList.is_within_limits(self) -> Bool {
-  @bands[..@band].sum(band => band.waiting) + @position - 1 <= 100_000
-    and @has_counts_within_limit()
-}
-
-pub spec fn HousingList.has_counts_within_limit(self) -> Bool {
-  @vacancies.highest_entered <= 10_000
-    and every band in @bands[..@band] { band.arrivals.highest_entered <= 10_000 }
-    and every change in @changes { change.is_within_limits(@band) }
-}
-
-// They cover a change whatever its months, and each of its sets of odds alone.
-pub spec fn Change.is_within_limits(self, household_band: Int) -> Bool {
-  (@vacancies?.highest_entered else 0) <= 10_000
-    and (@extra_homes?.highest_entered else 0) <= 10_000
-    and every band, odds in @arrivals { band >= household_band or odds.highest_entered <= 10_000 }
-}
-
 // The number of people ahead of the household, in groups from the front of the queue. It never
 // passes the first group. Each promotion that's still to come has a group of the people that it
 // will pass, and the next promotion's is last.
@@ -78,104 +59,6 @@ pub type Ahead = List<Size>
 
 // Whether someone is on the list today, or joins it later.
 pub type Cohort = waiting | newcomers
-
-// README.md's table of whom a promotion passes.
-pub spec fn Promotion.goes_past(self, band: Int, cohort: Cohort) -> Bool {
-  if band < @to { return false }
-  if band == @to {
-    return @passes is :lower_bands_and_newcomers and cohort is :newcomers
-  }
-
-  @passes is not :nobody
-}
-
-// Someone's group is that of the first promotion to pass them, and the last promotion's is 1.
-pub spec fn group_among(promotions: [Promotion], band: Int, cohort: Cohort) -> Int {
-  claim 0 <= result <= promotions.size
-
-  first = promotions.first() else return 0
-  if first.goes_past(band, cohort) { return promotions.size }
-  group_among(promotions[1..], band, cohort)
-}
-
-// How many of a group are waiting today in the bands above this one.
-pub spec fn HousingList.waiting_above(self, band: Int, group: Int) -> Int {
-  require band <= @bands.size
-  claim result >= 0
-
-  if band <= 0 { return 0 }
-  is_in_group = group_among(@promotions, band - 1, :waiting) == group
-  @waiting_above(band - 1, group) + if is_in_group { Int(@bands[band - 1].waiting) } else { 0 }
-}
-
-// How many of a group are ahead of the household today.
-pub spec fn HousingList.ahead_in(self, group: Int) -> Int {
-  is_own_group = group_among(@promotions, @band, :waiting) == group
-  @waiting_above(@band, group) + if is_own_group { @position - 1 } else { 0 }
-}
-
-// The first group is ahead in every month, and each other until its promotion.
-pub spec fn HousingList.groups_ahead(self, month: Int) -> Int {
-  @promotions.size + 1 - @promotions.count(promotion => promotion.after_months < month)
-}
-
-// True if a band is more urgent than the household's, given its promotions before this month.
-pub spec fn HousingList.is_above(self, band: Int, month: Int) -> Bool {
-  0 <= band < @band and every promotion in @promotions {
-    if promotion.after_months < month { band < promotion.to }
-  }
-}
-
-pub spec fn Change.covers(self, month: Int) -> Bool {
-  @from <= month and if @until is some(last) { month <= last } else { true }
-}
-
-// True if two changes replace the same thing in some month, even one that's past.
-pub spec fn Change.clashes_with(self, other: Change) -> Bool {
-  opaque
-
-  (any month: Int { @covers(month) and other.covers(month) })
-    and ((@vacancies is not none and other.vacancies is not none)
-      or (@withdrawal is not none and other.withdrawal is not none)
-      or (@decline is not none and other.decline is not none)
-      or any band, _ in @arrivals { other.arrivals.has(band) })
-}
-
-pub spec fn has_clash(changes: [Change]) -> Bool {
-  any later in 0..changes.size {
-    any earlier in 0..later { changes[later].clashes_with(changes[earlier]) }
-  }
-}
-
-pub spec fn HousingList.in_force(self, month: Int) -> [Change] {
-  @changes.filter(change => change.covers(month))
-}
-
-// A month has the odds that a change gives it, or else the list's own. A file in which two changes
-// give it the same thing is refused.
-pub spec fn HousingList.vacancies_for(self, month: Int) -> Odds {
-  @in_force(month).filter_map(change => change.vacancies).first() else @vacancies
-}
-
-// A month's homes are its vacancies, and then the extra homes of every change that's in force.
-pub spec fn HousingList.homes_for(self, month: Int) -> [Odds] {
-  [@vacancies_for(month)] + @in_force(month).filter_map(change => change.extra_homes)
-}
-
-pub spec fn HousingList.withdrawal_for(self, month: Int) -> Percent {
-  @in_force(month).filter_map(change => change.withdrawal).first() else @withdrawal
-}
-
-pub spec fn HousingList.decline_for(self, month: Int) -> Percent {
-  @in_force(month).filter_map(change => change.decline).first() else @decline
-}
-
-pub spec fn HousingList.arrivals_for(self, band: Int, month: Int) -> Odds {
-  require 0 <= band < @bands.size
-
-  @in_force(month).filter_map(change => change.arrivals.get(band)).first()
-    else @bands[band].arrivals
-}
 
 fn Promotion.overtakes(self, band: Rank, cohort: Cohort) -> Bool {
   match @passes {
@@ -186,12 +69,12 @@ fn Promotion.overtakes(self, band: Rank, cohort: Cohort) -> Bool {
 }
 
 fn HousingList.group_of(self, band: Rank, cohort: Cohort) -> Size {
-  claim result == group_among(@promotions, band, cohort)
+  claim result == rules.group_of(@promotions, band, cohort)
 
   // Someone's group stays ahead until the month when a promotion passes them, and no longer.
   claim every month: Int {
     (result >= @groups_in(month)) == any promotion in @promotions {
-      promotion.after_months < month and promotion.goes_past(band, cohort)
+      promotion.after_months < month and rules.overtakes(promotion, band, cohort)
     }
   }
 
@@ -205,11 +88,11 @@ pub fn HousingList.ahead_today(self) -> Ahead {
 
   // Each of them is counted in their own group.
   claim result.size == @promotions.size + 1
-  claim every group, people in result { people == @ahead_in(group) }
+  claim every group, people in result { people == rules.ahead_in(self, group) }
 
   var ahead = List<Size>.filled(@promotions.size + 1, 0)
   for rank in 0..@band {
-    invariant every group, people in ahead { people == @waiting_above(rank, group) }
+    invariant every group, people in ahead { people == rules.waiting_above(self, rank, group) }
 
     ahead[@group_of(rank, :waiting)] += @bands[rank].waiting
   }
@@ -227,7 +110,7 @@ pub fn HousingList.promoted_by(self, month: Int) -> HousingList {
 
 // Returns how many groups are still ahead in a month. The coming month is month 1.
 pub fn HousingList.groups_in(self, month: Int) -> Size {
-  claim result == @groups_ahead(month)
+  claim result == rules.groups_in(self, month)
 
   1 + @promotions.count(promotion => promotion.after_months >= month)
 }
@@ -243,11 +126,11 @@ pub type Replaced = vacancies | withdrawal | decline | arrivals(Rank)
 
 // Returns something that both changes replace in the same month, if there's anything.
 pub fn Change.clash(self, other: Change) -> Replaced? {
-  claim (result is not none) == @clashes_with(other)
+  claim (result is not none) == rules.clashes(self, other)
 
   both_begun = max(@from, other.from)
   if not (@applies_in(both_begun) and other.applies_in(both_begun)) { return none }
-  prove @covers(both_begun) and other.covers(both_begun)
+  prove rules.applies_in(self, both_begun) and rules.applies_in(other, both_begun)
   if @vacancies is not none and other.vacancies is not none { return :vacancies }
   if @withdrawal is not none and other.withdrawal is not none { return :withdrawal }
   if @decline is not none and other.decline is not none { return :decline }
@@ -259,14 +142,14 @@ pub fn Change.clash(self, other: Change) -> Replaced? {
 }
 
 fn HousingList.changes_in(self, month: Int) -> List<Change> {
-  claim identical(result, @in_force(month))
+  claim identical(result, rules.changes_in(self, month))
 
   @changes.filter(change => change.applies_in(month))
 }
 
 // Returns the odds of each lot of homes in a month. Each is drawn independently.
 pub fn HousingList.homes_in(self, month: Int) -> List<Odds> {
-  claim result == @homes_for(month)
+  claim result == rules.homes_in(self, month)
 
   changes = @changes_in(month)
   vacancies = changes.filter_map(change => change.vacancies).first() else @vacancies
@@ -274,20 +157,20 @@ pub fn HousingList.homes_in(self, month: Int) -> List<Odds> {
 }
 
 pub fn HousingList.withdrawal_in(self, month: Int) -> Percent {
-  claim result == @withdrawal_for(month)
+  claim result == rules.withdrawal_in(self, month)
 
   @changes_in(month).filter_map(change => change.withdrawal).first() else @withdrawal
 }
 
 pub fn HousingList.decline_in(self, month: Int) -> Percent {
-  claim result == @decline_for(month)
+  claim result == rules.decline_in(self, month)
 
   @changes_in(month).filter_map(change => change.decline).first() else @decline
 }
 
 fn HousingList.arrivals_in(self, band: Rank, month: Int) -> Odds {
   require band < @bands.size
-  claim result == @arrivals_for(band, month)
+  claim result == rules.arrivals_in(self, band, month)
 
   @changes_in(month).filter_map(change => change.arrivals.get(band)).first()
     else @bands[band].arrivals
@@ -311,24 +194,16 @@ pub fn HousingList.arrivals_ahead(self, month: Int) -> List<Arrivals> {
   }
 
   claim every rank, arrivals in result {
-    arrivals.band == rank and arrivals.odds == @arrivals_for(rank, month)
+    arrivals.band == rank and arrivals.odds == rules.arrivals_in(self, rank, month)
   }
 
   // They join the group that they belong to, which the household hasn't passed yet.
   claim every arrivals in result {
-    arrivals.group == group_among(@promotions, arrivals.band, :newcomers)
+    arrivals.group == rules.group_of(@promotions, arrivals.band, :newcomers)
       and arrivals.group < @groups_in(month)
   }
 
   List.filled_by(@band_in(month), band => {
     Arrivals { band, group: @group_of(band, :newcomers), odds: @arrivals_in(band, month) }
   })
-}
-
-// The groups are in the queue's order, so offering a home group by group lets nobody jump it.
-pub proof fn groups_follow_the_queue(promotions: [Promotion], higher: Int, lower: Int) {
-  require higher < lower
-
-  claim group_among(promotions, higher, :waiting) <= group_among(promotions, higher, :newcomers)
-  claim group_among(promotions, higher, :newcomers) <= group_among(promotions, lower, :waiting)
 }

@@ -6,6 +6,7 @@ import ./housing { Band, Change, HousingList, Promotion, Rank }
 import ./limits { Highest, OddsKind, max_ahead, max_count }
 import ./names { Name }
 import ./odds { Count, Odds, Percent }
+import ./rules
 
 type EnteredOdds = Map<Text, Percent>
 
@@ -49,19 +50,19 @@ fn mistake(place: Str, problem: Str) -> Mistake { Mistake { place, problem } }
 pub fn parse(source: [u8], start: time.YearMonth? = none) -> List<HousingList> {
   // Every list that's accepted is within the limits, and they change nothing in it.
   claim if succeeds {
-    every list in result { list.is_within_limits() }
+    every list in result { rules.is_within_limits(list) }
       and any read_lists(_, _) returned lists { result == lists }
   }
 
   // Nothing in it is replaced twice in one month.
   claim if succeeds {
-    every list in result { not housing.has_clash(list.changes) }
+    every list in result { not rules.has_clash(list.changes) }
   }
 
   // Once its lists are read, a file is refused only if one of them is over a limit.
   claim if fails {
     every read_lists(_, _) returned lists {
-      any list in lists { not list.is_within_limits() }
+      any list in lists { not rules.is_within_limits(list) }
     }
   }
 
@@ -71,7 +72,7 @@ pub fn parse(source: [u8], start: time.YearMonth? = none) -> List<HousingList> {
 }
 
 fn check_limits(list: HousingList, place: Str) {
-  claim succeeds == list.is_within_limits()
+  claim succeeds == rules.is_within_limits(list)
 
   ahead = list.ahead_today().sum()
   if ahead > max_ahead {
@@ -103,7 +104,7 @@ fn count_too_high(digits: Str, place: Str) -> Mistake {
 
 fn read_lists(source: [u8], start: time.YearMonth? = none) -> List<HousingList> {
   claim if succeeds {
-    every list in result { not housing.has_clash(list.changes) }
+    every list in result { not rules.has_clash(list.changes) }
   }
 
   file = json.decode_strict<EnteredFile>(source) catch e {
@@ -128,7 +129,7 @@ fn check_distinct(entered: [Name], place_of: fn(Int) -> Text) {
 }
 
 fn EnteredList.checked(self, start: time.YearMonth?, place: Str) -> HousingList {
-  claim if succeeds { not housing.has_clash(result.changes) }
+  claim if succeeds { not rules.has_clash(result.changes) }
 
   check_distinct(@bands.map(band => band.name), _ => "{place}.bands")
   band = @rank_of(@band, "{place}.band")
@@ -198,7 +199,7 @@ fn EnteredList.checked_changes(
   start: time.YearMonth?,
   place: Str,
 ) -> List<Change> {
-  claim if succeeds { not housing.has_clash(result) }
+  claim if succeeds { not rules.has_clash(result) }
 
   check_distinct(@changes.map(change => change.name), at => "{place}[{at}].name")
   var changes = List<Change>()
@@ -211,7 +212,7 @@ fn EnteredList.checked_changes(
 }
 
 fn EnteredList.check_no_clash(self, changes: [Change], place: Str) {
-  claim fails == housing.has_clash(changes)
+  claim fails == rules.has_clash(changes)
 
   for at, later in changes {
     for earlier in changes[..at] {

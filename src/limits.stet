@@ -2,6 +2,7 @@
 // and the large-list warning both go by these.
 import ./housing { Change, HousingList, Rank }
 import ./odds { Count, Odds }
+import ./rules
 
 // A larger number is taken for a slip, since its forecast could hang or run out of memory.
 pub const max_ahead = 100_000
@@ -29,13 +30,14 @@ pub data Highest {
 // They're in the order in which they're checked, which decides the mistake that's reported.
 pub fn counts_that_matter(list: HousingList) -> List<Highest> {
   // Checking these is as good as checking every count that README.md's limit covers.
-  claim (every highest in result { highest.count <= 10_000 }) == list.has_counts_within_limit()
+  claim (every highest in result { highest.count <= 10_000 }) == rules.has_counts_within_limit(list)
 
   var counts = own_counts(list)
   spec own_are_allowed = are_allowed(counts, list.band)
   for at, change in list.changes {
     invariant are_allowed(counts, list.band)
-      == (own_are_allowed and every done in list.changes[..at] { done.is_within_limits(list.band) })
+      == (own_are_allowed
+        and every done in list.changes[..at] { rules.is_change_within_limits(done, list.band) })
 
     counts.append(counts_in(change, at))
   }
@@ -50,7 +52,9 @@ fn own_counts(list: HousingList) -> List<Highest> {
 }
 
 fn counts_in(change: Change, at: Int) -> List<Highest> {
-  claim every band: Rank { are_allowed(result, band) == change.is_within_limits(band) }
+  claim every band: Rank {
+    are_allowed(result, band) == rules.is_change_within_limits(change, band)
+  }
 
   var counts = List<Highest>()
   if change.vacancies is some(odds) { counts.push(highest_in(odds, :vacancies, at)) }

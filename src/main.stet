@@ -10,11 +10,12 @@ import ./input
 import ./limits
 import ./notice
 import ./report { Choice, Report }
+import ./rules
 
 // No forecast starts until the whole file is known to be within the limits.
 claim before forecast.forecast(list, _) {
   any input.parse(_, _) returned lists {
-    lists.has(list) and every each in lists { each.is_within_limits() }
+    lists.has(list) and every each in lists { rules.is_within_limits(each) }
   }
 }
 

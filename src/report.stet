@@ -5,6 +5,7 @@ import ./compare
 import ./curve { Chance, Confidence, Curve, Range }
 import ./housing { Change, HousingList, Passes }
 import ./names
+import ./rules
 
 // A list that the household could choose, and its chances there.
 pub data Choice { list: HousingList, curve: Curve }
@@ -93,7 +94,7 @@ table place_after(passes: Passes) -> Str {
 fn Report.change_in_words(self, change: Change) -> Text {
   // It gives no month but the horizon, and those of the change's that are within the forecast.
   claim before Report.label(_, month) {
-    month == @horizon() or (1 <= month <= @horizon() and change.covers(month))
+    month == @horizon() or (1 <= month <= @horizon() and rules.applies_in(change, month))
   }
 
   first = max(change.from, 1)

@@ -1,6 +1,16 @@
-// What's proved of the exact chance, and so of every figure. Each theorem compares two lists, and
-// the conditions at the end say how those differ. The reasoning is in proofs/.
+// What's proved of the exact chance, and so of every figure. Where a theorem compares two lists, a
+// condition further down says how they differ. The reasoning is in proofs/.
 part of exact
+
+// The groups are in the queue's order, so offering a home group by group lets nobody jump it.
+pub proof fn groups_follow_the_queue(promotions: [Promotion], higher: Int, lower: Int) {
+  require higher < lower
+
+  claim rules.group_of(promotions, higher, :waiting)
+    <= rules.group_of(promotions, higher, :newcomers)
+  claim rules.group_of(promotions, higher, :newcomers)
+    <= rules.group_of(promotions, lower, :waiting)
+}
 
 // However many people join the household's band or a lower one, or wait behind it today, its
 // chances are the same.

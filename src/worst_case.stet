@@ -6,6 +6,7 @@ import big { Nat }
 import ./exact { Bet, Counted, Future, Plan }
 import ./housing { Ahead, HousingList }
 import ./odds { Count, Odds, Outcome, Percent }
+import ./rules
 import ./weights { Scale, Tally, Weight, Weights }
 
 // Returns the month of the offer with the most arrivals and the fewest homes too, or none if that's

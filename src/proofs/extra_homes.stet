@@ -89,22 +89,22 @@ proof fn better_months(changed: HousingList, list: HousingList, at: Int, first: 
 spec fn earlier_in_force(list: HousingList, at: Int, month: Int) -> [Change] {
   require 0 <= at < list.changes.size
 
-  list.changes[..at].filter(change => change.covers(month))
+  list.changes[..at].filter(change => rules.applies_in(change, month))
 }
 
 spec fn later_in_force(list: HousingList, at: Int, month: Int) -> [Change] {
   require 0 <= at < list.changes.size
 
-  list.changes[at + 1..].filter(change => change.covers(month))
+  list.changes[at + 1..].filter(change => rules.applies_in(change, month))
 }
 
 proof fn in_force_around(list: HousingList, at: Int, month: Int) {
   require 0 <= at < list.changes.size
   claim identical(
-    list.in_force(month),
-    list.changes[..at].filter(change => change.covers(month))
-      + (if list.changes[at].covers(month) { [list.changes[at]] } else { [] })
-      + list.changes[at + 1..].filter(change => change.covers(month)),
+    rules.changes_in(list, month),
+    list.changes[..at].filter(change => rules.applies_in(change, month))
+      + (if rules.applies_in(list.changes[at], month) { [list.changes[at]] } else { [] })
+      + list.changes[at + 1..].filter(change => rules.applies_in(change, month)),
   )
 }
 
@@ -114,34 +114,38 @@ proof fn in_force_without_homes(changed: HousingList, list: HousingList, at: Int
   change = changed.changes[at]
   earlier = earlier_in_force(changed, at, month)
   later = later_in_force(changed, at, month)
-  claim if change.covers(month) {
-    identical(changed.in_force(month), earlier + [change] + later)
+  claim if rules.applies_in(change, month) {
+    identical(rules.changes_in(changed, month), earlier + [change] + later)
   }
 
-  claim if change.covers(month) {
-    identical(list.in_force(month), earlier + [Change { ..change, extra_homes: none }] + later)
-      or (identical(list.in_force(month), earlier + later) and replaces_nothing(change))
+  claim if rules.applies_in(change, month) {
+    identical(
+      rules.changes_in(list, month),
+      earlier + [Change { ..change, extra_homes: none }] + later,
+    ) or (identical(rules.changes_in(list, month), earlier + later) and replaces_nothing(change))
   }
 
-  claim if not change.covers(month) { identical(list.in_force(month), changed.in_force(month)) }
+  claim if not rules.applies_in(change, month) {
+    identical(rules.changes_in(list, month), rules.changes_in(changed, month))
+  }
 
   in_force_around(changed, at, month)
 }
 
 proof fn only_homes_differ(changed: HousingList, list: HousingList, at: Int, month: Int) {
   require lacks_extra_homes(list, changed, at)
-  claim changed.vacancies_for(month) == list.vacancies_for(month)
-  claim changed.withdrawal_for(month) == list.withdrawal_for(month)
-  claim changed.decline_for(month) == list.decline_for(month)
+  claim rules.vacancies_in(changed, month) == rules.vacancies_in(list, month)
+  claim rules.withdrawal_in(changed, month) == rules.withdrawal_in(list, month)
+  claim rules.decline_in(changed, month) == rules.decline_in(list, month)
   claim every band in 0..list.band {
-    changed.arrivals_for(band, month) == list.arrivals_for(band, month)
+    rules.arrivals_in(changed, band, month) == rules.arrivals_in(list, band, month)
   }
 
   same_replacements(changed, list, at, month, change => change.vacancies)
   same_replacements(changed, list, at, month, change => change.withdrawal)
   same_replacements(changed, list, at, month, change => change.decline)
   prove every band in 0..list.band {
-    changed.arrivals_for(band, month) == list.arrivals_for(band, month)
+    rules.arrivals_in(changed, band, month) == rules.arrivals_in(list, band, month)
   } by {
     same_replacements(changed, list, at, month, change => change.arrivals.get(band))
   }
@@ -161,7 +165,10 @@ proof fn same_replacements<T: Exact>(
   require identical(given(change), given(Change { ..change, extra_homes: none }))
   require not replaces_nothing(change) or given(change) is none
 
-  claim identical(changed.in_force(month).filter_map(given), list.in_force(month).filter_map(given))
+  claim identical(
+    rules.changes_in(changed, month).filter_map(given),
+    rules.changes_in(list, month).filter_map(given),
+  )
 
   in_force_without_homes(changed, list, at, month)
 }
@@ -179,17 +186,18 @@ proof fn better_vacancies(
 
   in_force_without_homes(changed, list, at, month)
   only_homes_differ(changed, list, at, month)
-  decline = list.decline_for(month)
-  if changed.changes[at].covers(month) and changed.changes[at].extra_homes is some(extra) {
-    earlier = [list.vacancies_for(month)]
+  decline = rules.decline_in(list, month)
+  if rules.applies_in(changed.changes[at], month)
+      and changed.changes[at].extra_homes is some(extra) {
+    earlier = [rules.vacancies_in(list, month)]
       + earlier_in_force(changed, at, month).filter_map(change => change.extra_homes)
     later = later_in_force(changed, at, month).filter_map(change => change.extra_homes)
-    prove changed.homes_for(month) == earlier + [extra] + later
-    prove list.homes_for(month) == earlier + later
+    prove rules.homes_in(changed, month) == earlier + [extra] + later
+    prove rules.homes_in(list, month) == earlier + later
     better_with_a_lot(earlier, extra, later, decline, better, worse)
   } else {
-    prove changed.homes_for(month) == list.homes_for(month)
-    better_lettings(list.homes_for(month), decline, better, worse)
+    prove rules.homes_in(changed, month) == rules.homes_in(list, month)
+    better_lettings(rules.homes_in(list, month), decline, better, worse)
   }
 }
 
@@ -197,8 +205,8 @@ proof fn better_before_vacancies(list: HousingList, month: Int, better: Plan, wo
   require is_better(better, worse)
   claim is_better(before_vacancies(list, month, better), before_vacancies(list, month, worse))
 
-  groups = list.groups_ahead(month)
-  withdrawal = list.withdrawal_for(month)
+  groups = rules.groups_in(list, month)
+  withdrawal = rules.withdrawal_in(list, month)
   better_next = arrivals(list, month, 0, better)
   worse_next = arrivals(list, month, 0, worse)
   better_arrivals(list, month, 0, better, worse)
@@ -303,11 +311,11 @@ proof fn better_arrivals(list: HousingList, month: Int, band: Int, better: Plan,
   decreases list.band - band
   claim is_better(arrivals(list, month, band, better), arrivals(list, month, band, worse))
 
-  if not list.is_above(band, month) { return }
+  if not rules.is_above(list, band, month) { return }
   better_arrivals(list, month, band + 1, better, worse)
   better_draw(
-    list.arrivals_for(band, month),
-    :arrivals(housing.group_among(list.promotions, band, :newcomers)),
+    rules.arrivals_in(list, band, month),
+    :arrivals(rules.group_of(list.promotions, band, :newcomers)),
     arrivals(list, month, band + 1, better),
     arrivals(list, month, band + 1, worse),
   )

@@ -9,7 +9,7 @@ proof fn same_months(list: HousingList, other: HousingList, first: Int, last: In
   if first > last { return }
   same_months(list, other, first + 1, last)
   same_in_force(list.changes, other.changes, list.band, first)
-  same_odds(list.in_force(first), other.in_force(first), list.band)
+  same_odds(rules.changes_in(list, first), rules.changes_in(other, first), list.band)
   same_arrivals(list, other, first, 0, vacancies(list, first, months(list, first + 1, last)))
 }
 
@@ -18,18 +18,18 @@ proof fn same_arrivals(list: HousingList, other: HousingList, month: Int, band: 
   decreases list.band - band
   claim arrivals(list, month, band, then) == arrivals(other, month, band, then)
 
-  if not list.is_above(band, month) { return }
+  if not rules.is_above(list, band, month) { return }
   same_arrivals(list, other, month, band + 1, then)
   same_in_force(list.changes, other.changes, list.band, month)
-  same_newcomers(list.in_force(month), other.in_force(month), list.band, band)
+  same_newcomers(rules.changes_in(list, month), rules.changes_in(other, month), list.band, band)
 }
 
 proof fn same_in_force(changes: [Change], others: [Change], band: Int, month: Int) {
   require all_agree_above(band, changes, others)
   claim all_agree_above(
     band,
-    changes.filter(change => change.covers(month)),
-    others.filter(change => change.covers(month)),
+    changes.filter(change => rules.applies_in(change, month)),
+    others.filter(change => rules.applies_in(change, month)),
   )
 
   if changes.size > 0 {

@@ -120,11 +120,11 @@ proof fn floor_of_months(list: HousingList, first: Int, last: Int) {
 
   later = exact.months(list, first + 1, last)
   floor_of_months(list, first + 1, last)
-  floor_of_lettings(list.homes_for(first), list.decline_for(first), later)
+  floor_of_lettings(rules.homes_in(list, first), rules.decline_in(list, first), later)
   floor_of_arrivals(list, first, 0, exact.vacancies(list, first, later))
   floor_of_promotion(
-    list.groups_ahead(first),
-    list.withdrawal_for(first),
+    rules.groups_in(list, first),
+    rules.withdrawal_in(list, first),
     exact.arrivals(list, first, 0, exact.vacancies(list, first, later)),
   )
 }
@@ -206,11 +206,11 @@ proof fn floor_of_arrivals(list: HousingList, month: Int, band: Int, then: Plan)
   decreases list.band - band
   claim is_floor(exact.arrivals(list, month, band, then))
 
-  if not list.is_above(band, month) { return }
-  group = housing.group_among(list.promotions, band, :newcomers)
+  if not rules.is_above(list, band, month) { return }
+  group = rules.group_of(list.promotions, band, :newcomers)
   floor_of_arrivals(list, month, band + 1, then)
   floor_of_draw(
-    list.arrivals_for(band, month),
+    rules.arrivals_in(list, band, month),
     :arrivals(group),
     exact.arrivals(list, month, band + 1, then),
   )

@@ -14,7 +14,7 @@ proof fn same_months_before(
 
   if first > last { return }
   same_months_before(changed, list, at, first + 1, last)
-  prove identical(changed.in_force(first), list.in_force(first))
+  prove identical(rules.changes_in(changed, first), rules.changes_in(list, first))
 
   // The same changes are in force, so each band has the same arrivals.
   same_arrivals_by_band(
@@ -35,11 +35,11 @@ proof fn same_arrivals_by_band(
 ) {
   require differ_only_in_changes(list, other)
   require every above in 0..list.band {
-    list.arrivals_for(above, month) == other.arrivals_for(above, month)
+    rules.arrivals_in(list, above, month) == rules.arrivals_in(other, above, month)
   }
 
   decreases list.band - band
   claim arrivals(list, month, band, then) == arrivals(other, month, band, then)
 
-  if list.is_above(band, month) { same_arrivals_by_band(list, other, month, band + 1, then) }
+  if rules.is_above(list, band, month) { same_arrivals_by_band(list, other, month, band + 1, then) }
 }

@@ -65,8 +65,8 @@ spec fn lacks_last_promotion(list: HousingList, promoted: HousingList, month: In
 
 proof fn joined_among(promotions: [Promotion], fewer: [Promotion], band: Int, cohort: Cohort) {
   require promotions.size > 0, fewer == promotions[..promotions.size - 1]
-  claim housing.group_among(fewer, band, cohort)
-    == joined_group(housing.group_among(promotions, band, cohort))
+  claim rules.group_of(fewer, band, cohort)
+    == joined_group(rules.group_of(promotions, band, cohort))
 
   if fewer.size > 0 { joined_among(promotions[1..], fewer[1..], band, cohort) }
 }
@@ -81,10 +81,10 @@ proof fn joined_today(promoted: HousingList, list: HousingList, month: Int) {
 
 proof fn joined_above(promoted: HousingList, list: HousingList, month: Int, band: Int) {
   require lacks_last_promotion(list, promoted, month), 0 <= band <= list.band
-  claim list.waiting_above(band, 0)
-    == promoted.waiting_above(band, 0) + promoted.waiting_above(band, 1)
+  claim rules.waiting_above(list, band, 0)
+    == rules.waiting_above(promoted, band, 0) + rules.waiting_above(promoted, band, 1)
   claim every group in 1..=list.promotions.size {
-    list.waiting_above(band, group) == promoted.waiting_above(band, group + 1)
+    rules.waiting_above(list, band, group) == rules.waiting_above(promoted, band, group + 1)
   }
 
   if band == 0 { return }
@@ -101,7 +101,7 @@ proof fn alike_months(promoted: HousingList, list: HousingList, first: Int, last
   split = months(promoted, first + 1, last)
   whole = months(list, first + 1, last)
   alike_months(promoted, list, first + 1, last)
-  alike_lettings(list.homes_for(first), list.decline_for(first), split, whole)
+  alike_lettings(rules.homes_in(list, first), rules.decline_in(list, first), split, whole)
   alike_before_vacancies(
     promoted,
     list,
@@ -121,11 +121,11 @@ proof fn alike_before_vacancies(
   require lacks_last_promotion(list, promoted, month), is_alike(split, whole)
   claim is_alike(before_vacancies(promoted, month, split), before_vacancies(list, month, whole))
 
-  groups = list.groups_ahead(month)
-  withdrawal = list.withdrawal_for(month)
+  groups = rules.groups_in(list, month)
+  withdrawal = rules.withdrawal_in(list, month)
   split_next = arrivals(promoted, month, 0, split)
   whole_next = arrivals(list, month, 0, whole)
-  prove promoted.groups_ahead(month) == groups + 1
+  prove rules.groups_in(promoted, month) == groups + 1
   alike_arrivals(promoted, list, month, 0, split, whole)
   alike_withdrawals(1, groups, withdrawal, split_next, whole_next)
   alike_front_withdrawals(
@@ -264,12 +264,12 @@ proof fn alike_arrivals(
   decreases list.band - band
   claim is_alike(arrivals(promoted, month, band, split), arrivals(list, month, band, whole))
 
-  if not list.is_above(band, month) { return }
+  if not rules.is_above(list, band, month) { return }
   alike_arrivals(promoted, list, month, band + 1, split, whole)
   joined_among(promoted.promotions, list.promotions, band, :newcomers)
   alike_draw(
-    list.arrivals_for(band, month),
-    :arrivals(housing.group_among(promoted.promotions, band, :newcomers)),
+    rules.arrivals_in(list, band, month),
+    :arrivals(rules.group_of(promoted.promotions, band, :newcomers)),
     arrivals(promoted, month, band + 1, split),
     arrivals(list, month, band + 1, whole),
   )

@@ -34,13 +34,23 @@ proof fn possible_months(list: HousingList, first: Int, last: Int) {
 
   later = exact.months(list, first + 1, last)
   possible_months(list, first + 1, last)
-  possible_lettings(list.homes_for(first), list.decline_for(first), later)
+  possible_lettings(rules.homes_in(list, first), rules.decline_in(list, first), later)
   possible_arrivals(list, first, 0, exact.vacancies(list, first, later))
   from_arrivals = exact.arrivals(list, first, 0, exact.vacancies(list, first, later))
-  possible_withdrawals(0, list.groups_ahead(first), list.withdrawal_for(first), from_arrivals)
+  possible_withdrawals(
+    0,
+    rules.groups_in(list, first),
+    rules.withdrawal_in(list, first),
+    from_arrivals,
+  )
   possible_promotion(
-    list.groups_ahead(first),
-    exact.withdrawals(0, list.groups_ahead(first), list.withdrawal_for(first), from_arrivals),
+    rules.groups_in(list, first),
+    exact.withdrawals(
+      0,
+      rules.groups_in(list, first),
+      rules.withdrawal_in(list, first),
+      from_arrivals,
+    ),
   )
 }
 
@@ -100,11 +110,11 @@ proof fn possible_arrivals(list: HousingList, month: Int, band: Int, then: Plan)
   decreases list.band - band
   claim is_possible(exact.arrivals(list, month, band, then))
 
-  if not list.is_above(band, month) { return }
-  group = housing.group_among(list.promotions, band, :newcomers)
+  if not rules.is_above(list, band, month) { return }
+  group = rules.group_of(list.promotions, band, :newcomers)
   possible_arrivals(list, month, band + 1, then)
   possible_newcomers(
-    list.arrivals_for(band, month),
+    rules.arrivals_in(list, band, month),
     group,
     exact.arrivals(list, month, band + 1, then),
   )

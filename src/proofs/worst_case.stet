@@ -112,8 +112,8 @@ spec fn with_more(ahead: [Int], group: Int, more: Int) -> [Int] {
 }
 
 spec fn before_arrivals(list: HousingList, month: Int, then: Plan) -> Plan {
-  groups = list.groups_ahead(month)
-  :promotion(groups, exact.withdrawals(0, groups, list.withdrawal_for(month), then))
+  groups = rules.groups_in(list, month)
+  :promotion(groups, exact.withdrawals(0, groups, rules.withdrawal_in(list, month), then))
 }
 
 spec fn Event.counted(self) -> Counted {

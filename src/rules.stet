@@ -1,10 +1,9 @@
 // README.md's rules for a list, as definitions: who is ahead, each month's odds, clashes and
 // limits. exact.stet builds the exact chance on them.
 //
-// None of this runs. The code that does is in housing.stet and limits.stet, and is proved to agree
-// with it, as `list.homes_in(month)` is with `rules.homes_in(list, month)`. However alike the two
-// look, keep them apart. If they were one, a slip in the code would change what it's checked
-// against.
+// None of this runs. The code that does is in housing/ and limits.stet, and is proved to agree, as
+// `list.homes_in(month)` is with `rules.homes_in(list, month)`. However alike the two look, keep
+// them apart. If they were one, a slip in the code would also change what it's checked against.
 import ./housing { Change, Cohort, HousingList, Promotion }
 import ./odds { Odds, Percent }
 

@@ -1,10 +1,10 @@
 import runtime
 import ./housing { Band, Change, Passes, Promotion }
-import ./model
 import ./odds { Odds, Outcome, Percent }
 import ./samples { odds_of, two_bands }
-import ./sampling
-import /test/floats
+import /test/models/every_person
+import /test/models/floats
+import /test/models/monte_carlo
 
 test "first in the queue, with an even chance of a home each month" {
   list = HousingList { ..two_bands(urgent: 0, position: 1), vacancies: odds_of([50, 50]) }
@@ -189,7 +189,7 @@ fn SmallList.build(self) -> HousingList {
 test "agrees with a model of every person, however few places it starts with" (small: SmallList) {
   set_time_limit(120s)
   list = small.build()
-  exact = model.chances(list, 4)
+  exact = every_person.chances(list, 4)
   expect forecast(list, 4).chances == exact
   expect forecast(list, 4, first_places: 6).chances == exact
 }
@@ -208,7 +208,7 @@ test "agrees with the model for each pair of promotions, when everything is unce
     decline: :half,
   }.build()
 
-  expect forecast(list, 4).chances == model.chances(list, 4)
+  expect forecast(list, 4).chances == every_person.chances(list, 4)
 }
 
 // Expects that taking away any one promotion, or putting the last one off, helps in no month.
@@ -304,15 +304,15 @@ fn twice_promoted(first: Passes, second: Passes) -> HousingList {
   }
 }
 
-test "agrees with a sample of every person's choices, for each pair of promotions" {
+test "agrees with random runs of every person's choices, for each pair of promotions" {
   set_time_limit(120s)
-  expect_a_sample_to_agree(twice_promoted(each(Passes.all), each(Passes.all)))
+  expect_random_runs_to_agree(twice_promoted(each(Passes.all), each(Passes.all)))
 }
 
-fn expect_a_sample_to_agree(list: HousingList) {
+fn expect_random_runs_to_agree(list: HousingList) {
   runs = 10_000
   figures = forecast(list, 18).chances
-  for at, share in sampling.chances(list, 18, runs) {
+  for at, share in monte_carlo.chances(list, 18, runs) {
     // Allow four standard errors on either side of the tenth of a percent that the figure covers.
     middle = min(F64(figures[at].units) + 0.5, 999.5) / 1000.0
     expect (share - middle).abs() <= 0.0005 + 4.0 * (middle * (1.0 - middle) / F64(runs)).sqrt()
@@ -400,7 +400,7 @@ fn SmallChanges.build(self) -> List<Change> {
 test "agrees with the model when there are changes" (small: SmallList, changes: SmallChanges) {
   set_time_limit(120s)
   list = HousingList { ..small.build(), changes: changes.build() }
-  exact = model.chances(list, 4)
+  exact = every_person.chances(list, 4)
   expect forecast(list, 4).chances == exact
   expect forecast(list, 4, first_places: 6).chances == exact
 }
@@ -469,7 +469,7 @@ test "extra homes never make the chances worse" (small: SmallList, changes: Smal
   }
 }
 
-test "agrees with a sample when changes overlap two promotions" {
+test "agrees with random runs when changes overlap two promotions" {
   set_time_limit(120s)
   surge: Map<Size, Odds> = Map.of_pairs([(0, odds_of([0, 50, 50])), (1, odds_of([0, 0, 60, 40]))])
   changes: List<Change> = [
@@ -481,7 +481,7 @@ test "agrees with a sample when changes overlap two promotions" {
   ]
 
   passes = each(Passes.all)
-  expect_a_sample_to_agree(HousingList { ..twice_promoted(passes, passes), changes })
+  expect_random_runs_to_agree(HousingList { ..twice_promoted(passes, passes), changes })
 }
 
 test "agrees with the model on the longest small list, when no odds are round" {
@@ -499,7 +499,7 @@ test "agrees with the model on the longest small list, when no odds are round" {
 
   block = new_homes(3, 4, either(2, :awkward, 0))
   list = HousingList { ..small.build(), changes: [block, block] }
-  expect forecast(list, 4).chances == model.chances(list, 4)
+  expect forecast(list, 4).chances == every_person.chances(list, 4)
 }
 
 // Returns a list's figures, and the steps that it took to work them out.

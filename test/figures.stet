@@ -5,7 +5,7 @@ import exec
 import io
 import /src/curve { Chance }
 import /src/input
-import ./floats
+import ./models/floats
 
 const city: Str = embed "city.json"
 

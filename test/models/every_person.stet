@@ -1,10 +1,10 @@
 // A slow, plain version of the forecast. It keeps every person on the list, including those behind
 // the household, tries everything that each could do, and never rounds.
 import big { Nat }
-import ./curve { Chance }
-import ./housing { HousingList, Promotion }
-import ./odds { Percent }
-import /test/dated
+import /src/curve { Chance }
+import /src/housing { HousingList, Promotion }
+import /src/odds { Percent }
+import ./dated
 
 type Who = household | applicant | newcomer
 data Person { band: Int, who: Who }

@@ -1,9 +1,9 @@
 // Plays out a list's future at random, with every person who's on it. It's only accurate to about a
 // percent, but unlike the exact model it can follow a long list with any promotions for years.
 import random { Rng }
-import ./housing { HousingList, Promotion }
-import ./odds { Odds, Percent }
-import /test/dated
+import /src/housing { HousingList, Promotion }
+import /src/odds { Odds, Percent }
+import ./dated
 
 // Someone who's ahead of the household. Nobody behind it ever matters.
 data Person { band: Int, is_newcomer: Bool }

@@ -1,5 +1,5 @@
 import runtime
-import ./generated { Few, LongList, LowRate, Rate, SmallChanges, SmallList }
+import ./generated { Few, LongList, LowRate, Rate, SmallChanges, SmallList, without_and_with }
 import ./housing { Band, Change, Passes, Promotion }
 import ./odds { Odds, Outcome, Percent }
 import ./samples { either, odds_of, two_bands }
@@ -274,20 +274,16 @@ test "whatever starts after the horizon alters no figure, and adds next to no wo
 
 // Agreement with the forecasts in test/models.
 
-test "agrees with a model of every person, however few places it starts with" (small: SmallList) {
+test "agrees with a model of every person, however few places it starts with" (
+  small: SmallList,
+  changes: SmallChanges,
+) {
   set_time_limit(120s)
-  list = small.build()
-  exact = every_person.chances(list, 4)
-  expect forecast(list, 4).chances == exact
-  expect forecast(list, 4, first_places: 6).chances == exact
-}
-
-test "agrees with the model when there are changes" (small: SmallList, changes: SmallChanges) {
-  set_time_limit(120s)
-  list = HousingList { ..small.build(), changes: changes.build() }
-  exact = every_person.chances(list, 4)
-  expect forecast(list, 4).chances == exact
-  expect forecast(list, 4, first_places: 6).chances == exact
+  for list in without_and_with(small.build(), changes) {
+    exact = every_person.chances(list, 4)
+    expect forecast(list, 4).chances == exact
+    expect forecast(list, 4, first_places: 6).chances == exact
+  }
 }
 
 test "agrees with the model for each pair of promotions, when everything is uncertain" {
@@ -325,18 +321,12 @@ test "agrees with the model on the longest small list, when no odds are round" {
   expect forecast(list, 4).chances == every_person.chances(list, 4)
 }
 
-test "agrees with floats on longer lists, for two years" (long: LongList) {
+test "agrees with floats on longer lists, for two years" (long: LongList, changes: SmallChanges) {
   set_time_limit(120s)
-  list = long.build()
-  figures = forecast(list, 24).chances
-  for at, chance in floats.chances(list, 24) { expect floats.rounds_down_to(chance, figures[at]) }
-}
-
-test "agrees with floats on longer lists with changes" (long: LongList, changes: SmallChanges) {
-  set_time_limit(120s)
-  list = HousingList { ..long.build(), changes: changes.build() }
-  figures = forecast(list, 18).chances
-  for at, chance in floats.chances(list, 18) { expect floats.rounds_down_to(chance, figures[at]) }
+  for list in without_and_with(long.build(), changes) {
+    figures = forecast(list, 24).chances
+    for at, chance in floats.chances(list, 24) { expect floats.rounds_down_to(chance, figures[at]) }
+  }
 }
 
 test "agrees with random runs of every person's choices, for each pair of promotions" {
@@ -361,15 +351,8 @@ test "agrees with random runs when changes overlap two promotions" {
 
 // What can never hurt the household, or never matters.
 
-test "a promotion never makes the chances worse" (small: SmallList) {
-  expect_promotions_to_help(small.build(), 8)
-}
-
-test "a promotion never makes the chances worse, whatever the changes" (
-  small: SmallList,
-  changes: SmallChanges,
-) {
-  expect_promotions_to_help(HousingList { ..small.build(), changes: changes.build() }, 8)
+test "a promotion never makes the chances worse" (small: SmallList, changes: SmallChanges) {
+  for list in without_and_with(small.build(), changes) { expect_promotions_to_help(list, 8) }
 }
 
 test "a promotion never makes the chances worse on a longer list" {

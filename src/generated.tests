@@ -139,3 +139,8 @@ pub fn SmallChanges.build(self) -> List<Change> {
 
   if @is_reversed { changes.reversed() } else { changes }
 }
+
+// Returns a list as it is, and then with the changes, which are seldom drawn all empty.
+pub fn without_and_with(list: HousingList, changes: SmallChanges) -> List<HousingList> {
+  [list, HousingList { ..list, changes: changes.build() }]
+}

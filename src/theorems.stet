@@ -2,6 +2,13 @@
 // condition further down says how they differ. The reasoning is in proofs/.
 part of exact
 
+// A figure is 100% just when an offer is certain.
+pub proof fn full_marks_are_certain(list: HousingList, month: Int) {
+  claim (figure(list, month) == 1000) == is_certain(list, month)
+
+  every_way_has_an_ending(from_today(list, month))
+}
+
 // The groups are in the queue's order, so offering a home group by group lets nobody jump it.
 pub proof fn groups_follow_the_queue(promotions: [Promotion], higher: Int, lower: Int) {
   require higher < lower

@@ -9,6 +9,7 @@ import ./crowd { Answer, Answers, Crowd }
 import ./exact { Bet, Counted, Plan }
 import ./housing { Ahead, Arrivals, HousingList }
 import ./odds { Odds, Outcome, Percent }
+import ./proofs/stakes { scaled, staked, tallied }
 import ./weights { Scale, Tally, Weight, Weights }
 
 // The futures in which the household hasn't had an offer yet.
@@ -86,12 +87,20 @@ fn Outlook.keep_groups(edit self, groups: Size) {
   var next = Tally<Ahead>()
   for ahead, weight in @waiting {
     invariant every then: Plan, bet: Bet {
-      tallied(next, then, bet)
-          + scaled(_rest.entry_list(), @scale.whole.value(), :promotion(groups, then), bet)
-        <= scaled(@waiting.entry_list(), @scale.whole.value(), :promotion(groups, then), bet)
+      whole = @scale.whole.value()
+      plan: Plan = :promotion(groups, then)
+      tallied(:actual, next, then, bet) + scaled(:actual, _rest.entry_list(), whole, plan, bet)
+        <= scaled(:actual, @waiting.entry_list(), whole, plan, bet)
     }
 
-    next.add(copy ahead[..groups], weight, @scale.whole)
+    after = copy ahead[..groups]
+
+    // Without this step, the invariant takes a long search.
+    prove every then: Plan, bet: Bet {
+      exact.worth(ahead, :promotion(groups, then), bet) == exact.worth(after, then, bet)
+    }
+
+    next.add(after, weight, @scale.whole)
   }
 
   @waiting = next.weights(@scale)
@@ -107,8 +116,9 @@ fn Outlook.withdraw(edit self, group: Size, withdrawal: Percent) {
   for ahead, weight in @waiting {
     invariant every then: Plan, bet: Bet {
       plan: Plan = :withdrawals(group, withdrawal, then)
-      tallied(next, then, bet) + scaled(_rest.entry_list(), @scale.whole.value(), plan, bet)
-        <= scaled(@waiting.entry_list(), @scale.whole.value(), plan, bet)
+      tallied(:actual, next, then, bet)
+          + scaled(:actual, _rest.entry_list(), @scale.whole.value(), plan, bet)
+        <= scaled(:actual, @waiting.entry_list(), @scale.whole.value(), plan, bet)
     }
 
     chances = stayers[ahead[group]]
@@ -127,8 +137,8 @@ fn add_stayers(
   chances: Weights<Size>,
 ) {
   claim every then: Plan, bet: Bet {
-    tallied(next, then, bet)
-      == tallied(old next, then, bet)
+    tallied(:actual, next, then, bet)
+      == tallied(:actual, old next, then, bet)
         + stayers_stake(ahead, weight, group, chances.entry_list(), then, bet)
   }
 
@@ -137,8 +147,9 @@ fn add_stayers(
     invariant after.size == ahead.size
       and every other in 0..ahead.size { other == group or after[other] == ahead[other] }
     invariant every then: Plan, bet: Bet {
-      tallied(next, then, bet) + stayers_stake(ahead, weight, group, _rest.entry_list(), then, bet)
-        == tallied(old next, then, bet)
+      tallied(:actual, next, then, bet)
+          + stayers_stake(ahead, weight, group, _rest.entry_list(), then, bet)
+        == tallied(:actual, old next, then, bet)
           + stayers_stake(ahead, weight, group, chances.entry_list(), then, bet)
     }
 
@@ -157,7 +168,7 @@ fn Outlook.arrive(edit self, arrivals: Arrivals) {
   var next = Tally<Ahead>()
   for at, outcome in arrivals.odds.outcomes {
     invariant every then: Plan, bet: Bet {
-      tallied(next, then, bet)
+      tallied(:actual, next, then, bet)
         <= @drawn(arrivals.odds.outcomes[..at], :arrivals(arrivals.group), then, bet)
     }
 
@@ -171,16 +182,19 @@ fn Outlook.arrive(edit self, arrivals: Arrivals) {
 // Counts each future, times a chance, with some more people in one group.
 fn Outlook.add_arrivals(self, edit next: Tally<Ahead>, chance: Weight, group: Size, more: Size) {
   claim every then: Plan, bet: Bet {
-    tallied(next, then, bet)
-      == tallied(old next, then, bet)
-        + scaled(@waiting.entry_list(), chance.value(), :exactly(more, :arrivals(group), then), bet)
+    plan: Plan = :exactly(more, :arrivals(group), then)
+    tallied(:actual, next, then, bet)
+      == tallied(:actual, old next, then, bet)
+        + scaled(:actual, @waiting.entry_list(), chance.value(), plan, bet)
   }
 
   for ahead, weight in @waiting {
     invariant every then: Plan, bet: Bet {
       plan: Plan = :exactly(more, :arrivals(group), then)
-      tallied(next, then, bet) + scaled(_rest.entry_list(), chance.value(), plan, bet)
-        == tallied(old next, then, bet) + scaled(@waiting.entry_list(), chance.value(), plan, bet)
+      tallied(:actual, next, then, bet)
+          + scaled(:actual, _rest.entry_list(), chance.value(), plan, bet)
+        == tallied(:actual, old next, then, bet)
+          + scaled(:actual, @waiting.entry_list(), chance.value(), plan, bet)
     }
 
     var after = copy ahead
@@ -231,7 +245,7 @@ fn Outlook.let_homes(edit self, vacancies: Odds, decline: Percent) -> Weight {
   for at, outcome in vacancies.outcomes {
     invariant has_let(old self, homes, decline, self, offered_so_far.value())
     invariant every then: Plan, bet: Bet {
-      tallied(next, then, bet) + @scale.whole.value() * offered.value() * bet.on_offer()
+      tallied(:actual, next, then, bet) + @scale.whole.value() * offered.value() * bet.on_offer()
         <= (old self).drawn(vacancies.outcomes[..at], :homes(decline), then, bet)
     }
 
@@ -280,14 +294,17 @@ fn Outlook.let_homes(edit self, vacancies: Odds, decline: Percent) -> Weight {
 // Counts each future, times a chance.
 fn Outlook.add_unchanged(self, edit next: Tally<Ahead>, chance: Weight) {
   claim every then: Plan, bet: Bet {
-    tallied(next, then, bet)
-      == tallied(old next, then, bet) + scaled(@waiting.entry_list(), chance.value(), then, bet)
+    tallied(:actual, next, then, bet)
+      == tallied(:actual, old next, then, bet)
+        + scaled(:actual, @waiting.entry_list(), chance.value(), then, bet)
   }
 
   for ahead, weight in @waiting {
     invariant every then: Plan, bet: Bet {
-      tallied(next, then, bet) + scaled(_rest.entry_list(), chance.value(), then, bet)
-        == tallied(old next, then, bet) + scaled(@waiting.entry_list(), chance.value(), then, bet)
+      tallied(:actual, next, then, bet)
+          + scaled(:actual, _rest.entry_list(), chance.value(), then, bet)
+        == tallied(:actual, old next, then, bet)
+          + scaled(:actual, @waiting.entry_list(), chance.value(), then, bet)
     }
 
     next.add(ahead, weight, chance)
@@ -303,10 +320,10 @@ fn Outlook.let_one_home(edit self, answers: Answers, decline: ProofOnly<Percent>
   for ahead, weight in @waiting {
     invariant every rest: Sequel {
       whole = @scale.whole.value()
-      tallied(next, rest.plan(decline, 0), rest.bet)
+      tallied(:actual, next, rest.plan(decline, 0), rest.bet)
           + whole * offered.value() * rest.bet.on_offer()
-          + scaled(_rest.entry_list(), whole, rest.plan(decline, 1), rest.bet)
-        <= scaled(@waiting.entry_list(), whole, rest.plan(decline, 1), rest.bet)
+          + scaled(:actual, _rest.entry_list(), whole, rest.plan(decline, 1), rest.bet)
+        <= scaled(:actual, @waiting.entry_list(), whole, rest.plan(decline, 1), rest.bet)
     }
 
     offered = offered.add(offer_to_all(@scale, answers, decline, ahead, weight, edit next))
@@ -329,8 +346,9 @@ fn offer_to_all(
   proved require answers.are_for(scale, decline)
   claim every rest: Sequel {
     whole = scale.whole.value()
-    tallied(next, rest.plan(decline, 0), rest.bet) + whole * result.value() * rest.bet.on_offer()
-      <= tallied(old next, rest.plan(decline, 0), rest.bet)
+    tallied(:actual, next, rest.plan(decline, 0), rest.bet)
+        + whole * result.value() * rest.bet.on_offer()
+      <= tallied(:actual, old next, rest.plan(decline, 0), rest.bet)
         + whole * weight.value() * exact.worth(ahead, rest.plan(decline, 1), rest.bet)
   }
 
@@ -338,9 +356,9 @@ fn offer_to_all(
   for group, people in ahead {
     invariant every rest: Sequel {
       whole = scale.whole.value()
-      tallied(next, rest.plan(decline, 0), rest.bet)
+      tallied(:actual, next, rest.plan(decline, 0), rest.bet)
           + whole * still_vacant.value() * rest.from_group(ahead, group, decline)
-        <= tallied(old next, rest.plan(decline, 0), rest.bet)
+        <= tallied(:actual, old next, rest.plan(decline, 0), rest.bet)
           + whole * weight.value() * rest.from_group(ahead, 0, decline)
     }
 

@@ -7,6 +7,7 @@ import ./exact { Bet, Counted, Future, Plan }
 import ./housing { Ahead, HousingList }
 import ./odds { Count, Odds, Outcome, Percent }
 import ./rules
+import ./proofs/stakes { scaled, staked, tallied }
 import ./weights { Scale, Tally, Weight, Weights }
 
 // Returns the month of the offer with the most arrivals and the fewest homes too, or none if that's
@@ -135,8 +136,8 @@ fn WorstCase.withdraw(edit self, list: HousingList, month: Int) {
     invariant every then: Plan, bet: Bet {
       whole = @scale.whole.value()
       plan = before_arrivals(list, month, then)
-      tallied(next, then, bet) + scaled(_rest.entry_list(), whole, plan, bet)
-        <= scaled(@waiting.entry_list(), whole, plan, bet)
+      tallied(:at_worst, next, then, bet) + scaled(:at_worst, _rest.entry_list(), whole, plan, bet)
+        <= scaled(:at_worst, @waiting.entry_list(), whole, plan, bet)
     }
 
     next.add(after_worst_withdrawals(list, month, ahead), weight, @scale.whole)
@@ -162,10 +163,10 @@ fn WorstCase.draw(edit self, odds: Odds, event: Event) -> Weight {
     invariant every then: Plan, bet: Bet {
       whole = @scale.whole.value()
       plan: Plan = :draw(odds.outcomes, event.counted(), then)
-      tallied(next, then, bet)
+      tallied(:at_worst, next, then, bet)
           + whole * offered.value() * bet.on_offer()
-          + scaled(_rest.entry_list(), whole, plan, bet)
-        <= scaled(@waiting.entry_list(), whole, plan, bet)
+          + scaled(:at_worst, _rest.entry_list(), whole, plan, bet)
+        <= scaled(:at_worst, @waiting.entry_list(), whole, plan, bet)
     }
 
     offered = offered.add(add_outcomes(odds, event, @scale, ahead, weight, edit next))
@@ -186,8 +187,8 @@ fn add_outcomes(
 ) -> Weight {
   claim every then: Plan, bet: Bet {
     whole = scale.whole.value()
-    tallied(next, then, bet) + whole * result.value() * bet.on_offer()
-      <= tallied(old next, then, bet)
+    tallied(:at_worst, next, then, bet) + whole * result.value() * bet.on_offer()
+      <= tallied(:at_worst, old next, then, bet)
         + whole * weight.value()
           * at_worst(ahead, :draw(odds.outcomes, event.counted(), then), :by_chance, bet)
   } by {
@@ -197,8 +198,8 @@ fn add_outcomes(
   var offered = Nat.zero()
   for at, outcome in odds.outcomes {
     invariant every then: Plan, bet: Bet {
-      tallied(next, then, bet) + scale.whole.value() * offered.value() * bet.on_offer()
-        <= tallied(old next, then, bet)
+      tallied(:at_worst, next, then, bet) + scale.whole.value() * offered.value() * bet.on_offer()
+        <= tallied(:at_worst, old next, then, bet)
           + drawn(ahead, weight, scale, odds.outcomes[..at], event.counted(), then, bet)
     }
 

@@ -3,61 +3,7 @@ part of outlook
 
 // What a bet is worth over all the futures without an offer yet, by weight, if a plan is to come.
 pub spec fn Outlook.stake(self, then: Plan, bet: Bet) -> Int {
-  staked(@waiting.entry_list(), then, bet)
-}
-
-spec fn tallied(tally: Tally<Ahead>, then: Plan, bet: Bet) -> Int {
-  staked(tally.products.entry_list(), then, bet)
-}
-
-spec fn staked(entries: [MapEntry<Ahead, Nat>], then: Plan, bet: Bet) -> Int {
-  claim result >= 0
-
-  entries.sum(entry => entry.value.value() * exact.worth(entry.key, then, bet))
-}
-
-// A multiple of `staked`. Loops keep the factor inside the sum, where the prover can follow it.
-spec fn scaled(entries: [MapEntry<Ahead, Nat>], factor: Int, then: Plan, bet: Bet) -> Int {
-  entries.sum(entry => factor * entry.value.value() * exact.worth(entry.key, then, bet))
-}
-
-proof fn scaled_is_a_product(entries: [MapEntry<Ahead, Nat>], factor: Int, then: Plan, bet: Bet) {
-  about scaled(entries, factor, then, bet)
-  claim scaled(entries, factor, then, bet) == factor * staked(entries, then, bet)
-}
-
-proof fn staked_after_adding(
-  after: [MapEntry<Ahead, Nat>],
-  before: [MapEntry<Ahead, Nat>],
-  ahead: Ahead,
-  amount: Int,
-  then: Plan,
-  bet: Bet,
-) {
-  about weights.is_added_to(after, before, ahead, amount), staked(after, then, bet)
-
-  require weights.is_added_to(after, before, ahead, amount)
-
-  claim staked(after, then, bet)
-    == staked(before, then, bet) + amount * exact.worth(ahead, then, bet)
-
-  weights.total_after_adding(after, before, ahead, amount, key => exact.worth(key, then, bet))
-}
-
-proof fn staked_after_rounding(
-  rounded: [MapEntry<Ahead, Nat>],
-  products: [MapEntry<Ahead, Nat>],
-  whole: Int,
-  then: Plan,
-  bet: Bet,
-) {
-  about weights.is_rounded_from(rounded, products, whole), staked(rounded, then, bet)
-
-  require weights.is_rounded_from(rounded, products, whole)
-
-  claim whole * staked(rounded, then, bet) <= staked(products, then, bet)
-
-  weights.rounding_adds_nothing(rounded, products, whole, key => exact.worth(key, then, bet))
+  staked(:actual, @waiting.entry_list(), then, bet)
 }
 
 spec fn weight_of(entries: [MapEntry<Ahead, Nat>]) -> Int {
@@ -121,6 +67,7 @@ proof fn stayers_add_nothing(
 spec fn Outlook.drawn(self, outcomes: [Outcome], counted: Counted, then: Plan, bet: Bet) -> Int {
   outcomes.sum(outcome => {
     scaled(
+      :actual,
       @waiting.entry_list(),
       outcome.percent.units * @scale.percent_unit.value(),
       :exactly(outcome.count, counted, then),
@@ -156,6 +103,7 @@ proof fn entries_drawn(
   require unit >= 0
   claim outcomes.sum(
     outcome => scaled(
+      :actual,
       entries,
       outcome.percent.units * unit,
       :exactly(outcome.count, counted, then),
@@ -163,7 +111,7 @@ proof fn entries_drawn(
     )
   )
     <= outcomes.sum(outcome => outcome.percent.units) * unit
-      * staked(entries, :draw(outcomes, counted, then), bet)
+      * staked(:actual, entries, :draw(outcomes, counted, then), bet)
 
   first = outcomes.first() else return
   others = outcomes[1..]
@@ -195,8 +143,8 @@ proof fn entries_forked(
       <= (a + b) * exact.worth(entry.key, either, bet)
   }
 
-  claim a * staked(entries, first, bet) + b * staked(entries, second, bet)
-    <= (a + b) * staked(entries, either, bet)
+  claim a * staked(:actual, entries, first, bet) + b * staked(:actual, entries, second, bet)
+    <= (a + b) * staked(:actual, entries, either, bet)
 
   last = entries.last() else return
   entries_forked(entries[..entries.size - 1], a, first, b, second, either, bet)
@@ -275,7 +223,8 @@ proof fn no_homes_change_nothing(
   then: Plan,
   bet: Bet,
 ) {
-  claim staked(entries, :exactly(0, :homes(decline), then), bet) == staked(entries, then, bet)
+  claim staked(:actual, entries, :exactly(0, :homes(decline), then), bet)
+    == staked(:actual, entries, then, bet)
 
   prove every entry in entries {
     exact.worth(entry.key, :exactly(0, :homes(decline), then), bet)
@@ -301,8 +250,14 @@ proof fn outcome_adds_nothing(
   require chance >= 0, whole * share <= offered * chance
 
   claim every then: Plan, bet: Bet {
-    scaled(after.waiting.entry_list(), chance, then, bet) + whole * share * bet.on_offer()
-      <= scaled(start.waiting.entry_list(), chance, :exactly(count, :homes(decline), then), bet)
+    scaled(:actual, after.waiting.entry_list(), chance, then, bet) + whole * share * bet.on_offer()
+      <= scaled(
+        :actual,
+        start.waiting.entry_list(),
+        chance,
+        :exactly(count, :homes(decline), then),
+        bet,
+      )
   } by {
     has_let_for(start, homes, decline, after, offered, Sequel { homes: count - homes, then, bet })
     if homes == count {

@@ -203,72 +203,7 @@ proof fn worst_case_decides(list: HousingList, last: Int) {
 
 // What a bet is worth at worst over all the futures without an offer yet, by weight.
 pub spec fn WorstCase.stake(self, then: Plan, bet: Bet) -> Int {
-  staked(@waiting.entry_list(), then, bet)
-}
-
-spec fn tallied(tally: Tally<Ahead>, then: Plan, bet: Bet) -> Int {
-  staked(tally.products.entry_list(), then, bet)
-}
-
-spec fn staked(entries: [MapEntry<Ahead, Nat>], then: Plan, bet: Bet) -> Int {
-  claim result >= 0
-
-  entries.sum(entry => entry.value.value() * at_worst(entry.key, then, :by_chance, bet))
-}
-
-// A multiple of `staked`. The loop keeps the factor inside the sum, where the prover can follow it.
-spec fn scaled(entries: [MapEntry<Ahead, Nat>], factor: Int, then: Plan, bet: Bet) -> Int {
-  entries.sum(entry => factor * entry.value.value() * at_worst(entry.key, then, :by_chance, bet))
-}
-
-proof fn scaled_is_a_product(entries: [MapEntry<Ahead, Nat>], factor: Int, then: Plan, bet: Bet) {
-  about scaled(entries, factor, then, bet)
-  claim scaled(entries, factor, then, bet) == factor * staked(entries, then, bet)
-}
-
-proof fn staked_after_adding(
-  after: [MapEntry<Ahead, Nat>],
-  before: [MapEntry<Ahead, Nat>],
-  ahead: Ahead,
-  amount: Int,
-  then: Plan,
-  bet: Bet,
-) {
-  about weights.is_added_to(after, before, ahead, amount), staked(after, then, bet)
-
-  require weights.is_added_to(after, before, ahead, amount)
-
-  claim staked(after, then, bet)
-    == staked(before, then, bet) + amount * at_worst(ahead, then, :by_chance, bet)
-
-  weights.total_after_adding(
-    after,
-    before,
-    ahead,
-    amount,
-    key => at_worst(key, then, :by_chance, bet),
-  )
-}
-
-proof fn staked_after_rounding(
-  rounded: [MapEntry<Ahead, Nat>],
-  products: [MapEntry<Ahead, Nat>],
-  whole: Int,
-  then: Plan,
-  bet: Bet,
-) {
-  about weights.is_rounded_from(rounded, products, whole), staked(rounded, then, bet)
-
-  require weights.is_rounded_from(rounded, products, whole)
-
-  claim whole * staked(rounded, then, bet) <= staked(products, then, bet)
-
-  weights.rounding_adds_nothing(
-    rounded,
-    products,
-    whole,
-    key => at_worst(key, then, :by_chance, bet),
-  )
+  staked(:at_worst, @waiting.entry_list(), then, bet)
 }
 
 // What a bet is worth at worst after each of some numbers of arrivals or homes, times its weight.

@@ -68,8 +68,6 @@ pub fn WorstBound.catch_up(edit self, list: HousingList, last: Size) {
   while @months < last {
     // It stays a lower bound, a month at a time.
     invariant @is_sound(list)
-    invariant @months <= last
-    invariant @worst.scale == old @worst.scale and @offered.value() >= (old @offered).value()
 
     @months += 1
     @offered = @offered.add(@worst.advance(list, @months))

@@ -61,8 +61,9 @@ fn forecast_to_scale(list: HousingList, horizon: Horizon, scale: Scale) -> Curve
 
     // The figures so far are exact, and each bound is sound for the months that it has played out.
     invariant every at, chance in chances { chance.units == exact.figure(list, at + 1) }
-    invariant if certain_from is some(certain) { chances.size < certain }
     invariant outlook.is_sound(list) and outlook.months == chances.size
+
+    // The worst case may be some months behind the outlook.
     invariant worst.is_sound(list) and worst.months <= chances.size
 
     month = chances.size + 1

@@ -84,5 +84,6 @@ pub proof fn staked_after_rounding(
 
   claim whole * staked(valued, rounded, then, bet) <= staked(valued, products, then, bet)
 
+  // No queue is valued below nothing, so rounding its weight down can't add to the total.
   weights.rounding_adds_nothing(rounded, products, whole, key => value(valued, key, then, bet))
 }

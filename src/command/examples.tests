@@ -1,10 +1,30 @@
 // The files in examples/, and what README.md shows of their reports.
-import server/scenarios { run_command }
+import server/scenarios { run_command, write_file }
 import /src/main { with_tool }
 
+const readme: Str = embed "../../README.md"
+const small_example: Str = embed "../../examples/small.json"
 const example: [u8] = embed "../../examples/two-lists.json"
 
 const changes_example: [u8] = embed "../../examples/changes.json"
+
+// Returns some text as README.md would show it, in a block of its own.
+fn as_block(text: Str) -> Text {
+  lines = text.lines().map(line => if line.is_empty() { "" } else { "    {line}" })
+  "\n\n{lines.join("\n")}\n\n"
+}
+
+test "README.md's first file and command give the report that it shows" with scenarios {
+  arguments = "examples/small.json --months 8"
+  expect readme.contains(as_block(small_example))
+  expect readme.contains("    tmp/waitodds {arguments}\n")
+  with_tool(() => {
+    write_file("examples/small.json", small_example)
+    result = run_command(arguments)
+    expect result.exit_code == 0 and result.stderr == ""
+    expect readme.contains(as_block(result.stdout))
+  })
+}
 
 test "each of several lists is reported with its own chances, as README.md shows" with scenarios {
   ending = """

@@ -39,10 +39,11 @@ pub fn counts_that_matter(list: HousingList) -> List<Highest> {
       == (own_are_allowed
         and every done in list.changes[..at] { rules.is_change_within_limits(done, list.band) })
 
-    counts.append(counts_in(change, at))
+    add_counts(edit counts, change, at)
   }
 
-  counts.filter(highest => highest.kind.matters(list.band))
+  counts.retain(highest => highest.kind.matters(list.band))
+  counts
 }
 
 fn own_counts(list: HousingList) -> List<Highest> {
@@ -51,15 +52,15 @@ fn own_counts(list: HousingList) -> List<Highest> {
   arrivals + [highest_in(list.vacancies, :vacancies)]
 }
 
-fn counts_in(change: Change, at: Int) -> List<Highest> {
+fn add_counts(edit counts: List<Highest>, change: Change, at: Int) {
   claim every band: Rank {
-    are_allowed(result, band) == rules.is_change_within_limits(change, band)
+    are_allowed(counts, band)
+      == (are_allowed(old counts, band) and rules.is_change_within_limits(change, band))
   }
 
-  var counts = List<Highest>()
   if change.vacancies is some(odds) { counts.push(highest_in(odds, :vacancies, at)) }
   if change.extra_homes is some(odds) { counts.push(highest_in(odds, :extra_homes, at)) }
-  counts + change.arrivals.map((rank, odds) => highest_in(odds, :arrivals(rank), at))
+  for rank, odds in change.arrivals { counts.push(highest_in(odds, :arrivals(rank), at)) }
 }
 
 spec fn are_allowed(counts: [Highest], household_band: Rank) -> Bool {

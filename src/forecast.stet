@@ -59,8 +59,10 @@ fn forecast_to_scale(list: HousingList, horizon: Horizon, scale: Scale) -> Curve
       outlook.has_reached(last.units) or worst.has_reached(last.units)
     }
 
-    // The figures so far are exact, and each bound is sound for the months that it has played out.
+    // The figures so far are exact.
     invariant every at, chance in chances { chance.units == exact.figure(list, at + 1) }
+
+    // Each bound is sound for the months that it has played out.
     invariant outlook.is_sound(list) and outlook.months == chances.size
 
     // The worst case may be some months behind the outlook.
